@@ -1,0 +1,18 @@
+# Notes
+
+## Open questions
+- **Should a long float stop a draft?** The spec says to find them. They're reported, and the draft
+  is still written, since it's the cloth that the designer drew.
+- **May a pick use two pedals?** The spec doesn't say. It may when one pedal for each pick won't
+  fit, unless the weaver asks for one foot only.
+
+## Rules that must always hold
+1. The fitted draft is my cloth: read back, it has the same thread on top and the same colors at
+   every crossing.
+2. I'm never handed a draft that needs more shafts or pedals than my loom has, or more feet than I
+   have.
+3. A loose thread is never reported shorter than it is, even where it runs over the edge of the
+   repeat.
+4. Weaving the repeat over and over gives the whole pattern.
+5. The threading sheet tells me to weave the draft that's beside it.
+6. The draft that I was sent is never overwritten, and a draft that won't fit writes nothing.
