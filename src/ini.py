@@ -1,0 +1,54 @@
+"""The Python side of ini.stet."""
+import codecs
+import configparser
+import io
+import re
+
+from stet import Entry, NotIni, Section
+
+
+class Parser(configparser.ConfigParser):
+    # The usual pattern runs to a line's last bracket, which may be in a comment.
+    SECTCRE = re.compile(r"\[(?P<header>[^]]+)\]")
+
+    def __init__(self):
+        # No header can name this default section, so [DEFAULT] lends its keys to no other.
+        super().__init__(delimiters=("=",), interpolation=None, default_section="]")
+
+    def optionxform(self, key):
+        return key
+
+
+def decode(file):
+    """WIF names no encoding, and older weaving programs write Windows-1252."""
+    if file.startswith((codecs.BOM_UTF16_LE, codecs.BOM_UTF16_BE)):
+        return file.decode("utf-16", errors="replace")
+    file = file.removeprefix(codecs.BOM_UTF8)
+    try:
+        return file.decode("utf-8")
+    except UnicodeDecodeError:
+        return file.decode("cp1252", errors="replace")
+
+
+def parse(file):
+    text = decode(file).rstrip("\x1a")  # DOS ends a file with Ctrl-Z.
+
+    # configparser would join an indented line to the value above it, but WIF has no such rule.
+    lines = (line.strip() for line in io.StringIO(text, newline=None))
+
+    parser = Parser()
+    try:
+        parser.read_file(lines)
+    except configparser.DuplicateSectionError as error:
+        raise NotIni(f"line {error.lineno} starts [{error.section}] a second time")
+    except configparser.DuplicateOptionError as error:
+        raise NotIni(f"line {error.lineno} gives {error.option} a second time in [{error.section}]")
+    except configparser.MissingSectionHeaderError as error:
+        raise NotIni(f"line {error.lineno} comes before any [section]")
+    except configparser.ParsingError as error:
+        raise NotIni(f"line {error.errors[0][0]} is neither a [section] nor a key=value")
+
+    return [
+        Section(name.strip(), [Entry(key, value) for key, value in parser.items(name)])
+        for name in parser.sections()
+    ]
