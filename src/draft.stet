@@ -1,0 +1,89 @@
+// A weaving draft, and the cloth that it makes. An *end* is a lengthwise (warp) thread, and
+// a *pick* is a crosswise (weft) one. Shafts, pedals and colors have the numbers that a weaver
+// uses, which start at 1. Ends and picks are positions in a list, which start at 0.
+
+// A pedal either raises its shafts or sinks them.
+pub type Shed = rising | sinking
+
+// An end is usually on one shaft, but it may be on several or on none.
+pub data End { shafts: List<Int>, color: Int? = none }
+pub data Pick { pedals: List<Int>, color: Int? = none }
+
+// Colors are only carried along, so their red, green and blue stay as the file wrote them.
+pub data Palette { range: Text? = none, colors: Map<Int, Text> = Map() }
+
+pub data Draft {
+  shaft_count: Int,
+  pedal_count: Int,
+  shed: Shed = :rising,
+  ends: List<End>,
+  picks: List<Pick>,
+  tie_up: Map<Int, List<Int>>,  // the shafts that are tied to each pedal
+  palette: Palette = Palette {},
+}
+
+pub spec fn Draft.is_tied(self, pedal: Int, shaft: Int) -> Bool {
+  @tie_up.get(pedal) is some(shafts) and shafts.has(shaft)
+}
+
+// What a crossing means on the loom: an end moves if a pressed pedal is tied to one of its shafts.
+pub spec fn Draft.has_warp_on_top(self, end: End, pick: Pick) -> Bool {
+  moves = any shaft in end.shafts {
+    any pedal in pick.pedals { @is_tied(pedal, shaft) }
+  }
+
+  if @shed == :rising { moves } else { not moves }
+}
+
+// Returns the shafts that move when these pedals are pressed together.
+pub fn Draft.shafts_moved_by(self, pedals: [Int]) -> Set<Int> {
+  claim every shaft: Int {
+    result.has(shaft) == any pedal in pedals { @is_tied(pedal, shaft) }
+  }
+
+  var moved = Set<Int>()
+  for pedal in pedals {
+    if @tie_up.get(pedal) is some(shafts) { moved.extend(shafts) }
+  }
+
+  moved
+}
+
+// Returns, for each end, whether it lies on top of this pick.
+pub fn Draft.row(self, pick: Pick) -> List<Bool> {
+  claim result.size == @ends.size
+  claim every at, end in @ends { result[at] == @has_warp_on_top(end, pick) }
+
+  moved = @shafts_moved_by(pick.pedals)
+  @ends.map(end => end.shafts.any(shaft => moved.has(shaft)) == (@shed == :rising))
+}
+
+pub spec fn is_same_cloth(a: Draft, b: Draft) -> Bool {
+  a.ends.size == b.ends.size
+    and a.picks.size == b.picks.size
+    and a.palette == b.palette
+    and (every x in 0..a.ends.size { a.ends[x].color == b.ends[x].color })
+    and (every y in 0..a.picks.size { a.picks[y].color == b.picks[y].color })
+    and every y in 0..a.picks.size {
+      every x in 0..a.ends.size {
+        a.has_warp_on_top(a.ends[x], a.picks[y]) == b.has_warp_on_top(b.ends[x], b.picks[y])
+      }
+    }
+}
+
+pub fn Draft.weaves_same_cloth_as(self, other: Draft) -> Bool {
+  claim result == is_same_cloth(self, other)
+
+  if @ends.size != other.ends.size or @picks.size != other.picks.size { return false }
+  if @palette != other.palette { return false }
+  for x, end in @ends {
+    if end.color != other.ends[x].color { return false }
+  }
+
+  for y, pick in @picks {
+    if pick.color != other.picks[y].color { return false }
+    if @row(pick) != other.row(other.picks[y]) { return false }
+  }
+
+  true
+}

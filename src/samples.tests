@@ -1,0 +1,37 @@
+// Drafts for the other tests.
+import ./draft { Draft, End, Pick, Shed }
+
+// Reads "1 23 0" as [[1], [2, 3], []].
+pub fn groups(text: Str) -> List<List<Int>> {
+  text.words().map(word => word.bytes.map(digit => Int(digit - '0')).filter(n => n != 0))
+}
+
+pub fn draft_of(threading: Str, tie_up: Str, treadling: Str, shed: Shed = :rising) -> Draft {
+  var ties = Map<Int, List<Int>>()
+  for at, shafts in groups(tie_up) { ties[at + 1] = shafts }
+  Draft {
+    shaft_count: groups("{threading} {tie_up}").flatten().max() else 0,
+    pedal_count: ties.size,
+    shed,
+    ends: groups(threading).map(shafts => End { shafts }),
+    picks: groups(treadling).map(pedals => Pick { pedals }),
+    tie_up: ties,
+  }
+}
+
+pub fn twill() -> Draft { draft_of("1 2 3 4", "12 23 34 14", "1 2 3 4") }
+
+// Shows each pick as a word, with | where the warp is on top.
+pub fn picture(draft: Draft) -> Text {
+  var rows = List<Text>()
+  for pick in draft.picks {
+    var row = ""
+    for is_warp in draft.row(pick) {
+      row.push(if is_warp { '|' } else { '-' })
+    }
+
+    rows.push(row)
+  }
+
+  rows.join(" ")
+}
