@@ -16,3 +16,13 @@
 4. Weaving the repeat over and over gives the whole pattern.
 5. The threading sheet tells me to weave the draft that's beside it.
 6. The draft that I was sent is never overwritten, and a draft that won't fit writes nothing.
+
+## Reading a draft
+- A file is UTF-16 if it has that byte-order mark, or else UTF-8 if it can be, or else Windows-1252.
+- A section counts unless [CONTENTS] says false for it. A repeated section or key is refused.
+- With no `Rising Shed`, the shed rises. With no `Threads`, they run to the last that's listed.
+- An end on several shafts moves with any of them, and one on no shaft never moves.
+- A shaft, pedal, end or pick beyond the file's own count is refused, and so is a count of threads
+  that's larger than the file's size in bytes. Colors for threads beyond the count are ignored.
+- A file with both a treadling and a liftplan is refused if they weave different cloth.
+- Colors are told apart by their numbers, and needn't be in the color table.

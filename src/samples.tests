@@ -35,3 +35,47 @@ pub fn picture(draft: Draft) -> Text {
 
   rows.join(" ")
 }
+
+// A twill with one dark end and one dark pick, which has every section that bears on the cloth.
+pub const twill_file = """
+  [WIF]
+  Version=1.1
+  [CONTENTS]
+  THREADING=yes
+  [TEXT]
+  Title=Twill; 100% wool
+  [COLOR PALETTE]
+  Range=0,255
+  [COLOR TABLE]
+  1=250,250,240
+  2=40,30,20
+  [WEAVING]
+  Shafts=4
+  Treadles=4
+  [WARP]
+  Threads=4
+  Color=1
+  [WEFT]
+  Threads=4
+  Color=1
+  [WARP COLORS]
+  2=2
+  [WEFT COLORS]
+  3=2
+  [THREADING]
+  1=1
+  2=2
+  3=3
+  4=4
+  [TIEUP]
+  1=1,2
+  2=2,3
+  3=3,4
+  4=1,4
+  [TREADLING]
+  1=1
+  2=2
+  3=3
+  4=4
+
+  """

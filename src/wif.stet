@@ -1,0 +1,111 @@
+// Drafts in the Weaving Information File format, version 1.1. WIF calls a pedal a treadle.
+import ./draft { Draft, End, Palette, Pick }
+import ./ini { Ini }
+import ./wif_sections { BadDraft, Count, Sections, parse_number }
+
+pub data Wif { draft: Draft, sections: Sections }
+
+pub fn read_wif(file: [u8]) -> Wif {
+  sections = Sections.new(Ini.parse(file))
+  Wif { draft: read_draft(sections, file.size), sections }
+}
+
+fn read_draft(sections: Sections, file_size: Int) -> Draft {
+  for name in ["WIF", "THREADING"] {
+    if not sections.has(name) { fail BadDraft { reason: "there's no [{name}] section" } }
+  }
+
+  shafts = loom_count(sections, "Shafts", "shaft")
+  ends = Count { size: thread_count(sections, "WARP", ["THREADING"], file_size), noun: "end" }
+  picks = Count {
+    size: thread_count(sections, "WEFT", ["TREADLING", "LIFTPLAN"], file_size),
+    noun: "pick",
+  }
+
+  threading = sections.lists("THREADING", ends, shafts)
+  warp_colors = thread_colors(sections, "WARP", ends.size)
+  threaded = Draft {
+    shaft_count: shafts.size,
+    pedal_count: 0,
+    shed: if sections.flag("WEAVING", "Rising Shed") == false { :sinking } else { :rising },
+    ends: List.filled_by(ends.size, x => End {
+      shafts: threading.get(x + 1) else [],
+      color: warp_colors[x],
+    }),
+    picks: thread_colors(sections, "WEFT", picks.size).map(color => Pick { pedals: [], color }),
+    tie_up: Map(),
+    palette: Palette {
+      range: sections.value("COLOR PALETTE", "Range"),
+      colors: sections.numbered("COLOR TABLE"),
+    },
+  }
+
+  treadled = with_treadling(threaded, sections, shafts, picks)
+  lifted = with_liftplan(threaded, sections, shafts, picks)
+  if treadled is some(a) and lifted is some(b) and not a.weaves_same_cloth_as(b) {
+    fail BadDraft { reason: "[TREADLING] and [LIFTPLAN] weave different cloth" }
+  }
+
+  treadled
+    else lifted
+    else fail BadDraft { reason: "there's no [LIFTPLAN], and no [TREADLING] with a [TIEUP]" }
+}
+
+fn loom_count(sections: Sections, key: Str, noun: Str) -> Count {
+  size = sections.number("WEAVING", key) else fail BadDraft { reason: "[WEAVING] has no {key}" }
+  Count { size, noun }
+}
+
+// If the file doesn't say how many threads there are, they run to the last one that it lists.
+fn thread_count(sections: Sections, side: Str, listings: [Str], file_size: Int) -> Int {
+  last_listed = listings.flat_map(name => sections.numbered(name).keys()).max()
+  count = sections.number(side, "Threads") else last_listed else 0
+  if count == 0 { fail BadDraft { reason: "[{side}] has no threads" } }
+
+  // Otherwise one mistyped number could use up all the memory.
+  if count > file_size {
+    fail BadDraft { reason: "[{side}] has {count} threads, far more than the file describes" }
+  }
+
+  count
+}
+
+fn thread_colors(sections: Sections, side: Str, count: Int) -> List<Int?> {
+  usual = sections.number(side, "Color")
+  listed = sections.numbered("{side} COLORS")
+  var colors = List<Int?>()
+  for thread in 1..=count {
+    if listed.get(thread) is some(color) and not color.is_empty() {
+      colors.push(parse_number(color, "[{side} COLORS] {thread}"))
+    } else {
+      colors.push(usual)
+    }
+  }
+
+  colors
+}
+
+fn with_treadling(threaded: Draft, sections: Sections, shafts: Count, picks: Count) -> Draft? {
+  if ["TIEUP", "TREADLING"].any(name => sections.numbered(name).is_empty()) { return none }
+  pedals = loom_count(sections, "Treadles", "treadle")
+  var draft = Draft {
+    ..threaded,
+    pedal_count: pedals.size,
+    tie_up: sections.lists("TIEUP", pedals, shafts),
+  }
+
+  for pick, pressed in sections.lists("TREADLING", picks, pedals) {
+    draft.picks[pick - 1].pedals = pressed
+  }
+
+  draft
+}
+
+// A liftplan lists the shafts of each pick, which is like giving each pick a pedal of its own.
+fn with_liftplan(threaded: Draft, sections: Sections, shafts: Count, picks: Count) -> Draft? {
+  tie_up = sections.lists("LIFTPLAN", picks, shafts)
+  if tie_up.is_empty() { return none }
+  var draft = Draft { ..threaded, pedal_count: picks.size, tie_up }
+  for y in 0..picks.size { draft.picks[y].pedals = [y + 1] }
+  draft
+}

@@ -1,0 +1,97 @@
+import ./samples { picture, twill, twill_file }
+
+const twill_picture = "||-- -||- --|| |--|"
+const twill_liftplan = "[LIFTPLAN]\n1=1,2\n2=2,3\n3=3,4\n4=4,1\n"
+
+// Reads the sample, with one change.
+fn changed(from: Str, to: Str) -> Draft {
+  expect twill_file.contains(from)
+  read_wif(twill_file.replace(from, to)).draft
+}
+
+fn refusal(from: Str, to: Str) -> Text {
+  _ = changed(from, to) catch BadDraft(e) { return e.reason }
+  "it was read"
+}
+
+test "a draft is read with its colors" {
+  var expected = twill()
+  for x, color in [1, 2, 1, 1] { expected.ends[x].color = color }
+  for y, color in [1, 1, 2, 1] { expected.picks[y].color = color }
+  expected.palette = Palette {
+    range: "0,255",
+    colors: Map.of_pairs([(1, "250,250,240"), (2, "40,30,20")]),
+  }
+
+  expect read_wif(twill_file).draft == expected
+  expect read_wif(twill_file.lower_ascii()).draft == expected
+}
+
+test "the shed rises unless the file says that it doesn't" {
+  yes = each("true", "Yes", "ON", "1", "")
+  no = each("false", "No", "OFF", "0 ; countermarch")
+  expect picture(changed("Shafts=4", "Shafts=4\nRising Shed={yes}")) == twill_picture
+  expect picture(changed("Shafts=4", "Shafts=4\nRising Shed={no}")) == "--|| |--| ||-- -||-"
+}
+
+test "comments, spaces, repeats and zeros in a list change nothing" {
+  expect changed("1=1,2", "01 = 2, 0,1 ,2, ; first").tie_up.get(1) == [1, 2]
+}
+
+test "an end that's missing or on shaft 0 is on no shaft" {
+  expect changed("[THREADING]\n1=1", "[THREADING]{each("", "\n1=0", "\n1=")}").ends[0].shafts == []
+}
+
+test "with no count, the threads run to the last that's listed" {
+  expect picture(changed("Threads=4", "")) == twill_picture
+}
+
+test "a liftplan may stand in for the treadling, or agree with it" {
+  lifted = twill_file.cut_text("[TIEUP]").0.replace("Treadles=4", "") + twill_liftplan
+  expect picture(read_wif(lifted).draft) == twill_picture
+  expect changed("[TIEUP]", twill_liftplan + "[TIEUP]").tie_up == twill().tie_up
+  expect picture(changed("[TIEUP]", "[LIFTPLAN]\n[TIEUP]")) == twill_picture
+}
+
+test "a section that the contents switch off is ignored" {
+  expect changed("THREADING=yes", "Warp Colors=no").ends.all(end => end.color == 1)
+}
+
+test "a file that doesn't describe one cloth is refused" {
+  expect refusal("[WIF]", "[WAF]") == "there's no [WIF] section"
+  expect refusal("THREADING=yes", "THREADING=no") == "there's no [THREADING] section"
+  expect refusal("[TIEUP]", "[TIE]") == "there's no [LIFTPLAN], and no [TREADLING] with a [TIEUP]"
+  expect refusal("[TIEUP]", "[LIFTPLAN]\n1=1\n[TIEUP]")
+    == "[TREADLING] and [LIFTPLAN] weave different cloth"
+  expect refusal("Shafts=4", "") == "[WEAVING] has no Shafts"
+  expect refusal("Treadles=4", "") == "[WEAVING] has no Treadles"
+  expect refusal("[TEXT]", "[warp]") == "there are two [WARP] sections"
+  expect refusal("Shafts=4", "Shafts=4\nSHAFTS=8") == "[WEAVING] gives Shafts twice"
+  expect refusal("1=1,2", "1=1,2\n01=3") == "[TIEUP] gives 1 twice"
+  expect refusal("Shafts=4", "Shafts=4\nRising Shed=up")
+    == "[WEAVING] Rising Shed should be true or false, not 'up'"
+}
+
+test "a number that's out of range is refused" {
+  expect refusal("Shafts=4", "Shafts=3") == "[THREADING] names shaft 4, but the draft has 3"
+  expect refusal("4=1,4", "4=1,5") == "[TIEUP] names shaft 5, but the draft has 4"
+  expect refusal("Treadles=4", "Treadles=3") == "[TIEUP] names treadle 4, but the draft has 3"
+  expect refusal("[WEFT]\nThreads=4", "[WEFT]\nThreads=3")
+    == "[TREADLING] names pick 4, but the draft has 3"
+  expect refusal("[THREADING]", "[THREADING]\n0=1")
+    == "[THREADING] names end 0, but the draft has 4"
+  expect refusal("1=1,2", "1=-1") == "each part of [TIEUP] 1 should be a whole number, not '-1'"
+  expect refusal("1=1,2", "a=1") == "each key of [TIEUP] should be a whole number, not 'a'"
+  expect refusal("Color=1", "Color=red") == "[WARP] Color should be a whole number, not 'red'"
+  expect refusal("Threads=4", "Threads=0") == "[WARP] has no threads"
+  expect refusal("Threads=4", "Threads=4000000000")
+    == "[WARP] has 4000000000 threads, far more than the file describes"
+}
+
+test "a damaged file is either read or refused" (position: u16, new_byte: u8?) {
+  var file = copy twill_file.bytes
+  at = Int(position) % file.size
+  if new_byte is some(byte) { file[at] = byte } else { file.truncate(at) }
+  draft = read_wif(file).draft catch _ { return }
+  expect draft.weaves_same_cloth_as(draft)
+}

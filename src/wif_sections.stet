@@ -1,0 +1,113 @@
+// The sections of a WIF file, and the kinds of value in them. WIF ignores the case of names.
+import ./ini { Section }
+
+// The file is INI, but doesn't describe one cloth.
+pub data BadDraft { reason: Text }
+
+pub type Sections { by_name: Map<Text, Section> }
+
+// Leaves out the sections that [CONTENTS] switches off.
+pub fn Sections.new(all: [Section]) -> Sections {
+  var sections = Sections { by_name: Map() }
+  for section in all {
+    name = section.name.upper_ascii()
+    if sections.by_name.has(name) { fail BadDraft { reason: "there are two [{name}] sections" } }
+    sections.by_name[name] = Section { name, entries: section.entries }
+  }
+
+  for name in sections.by_name.keys() {
+    if name is "WIF" | "CONTENTS" { continue }
+    if sections.flag("CONTENTS", name) == false { sections.by_name.retain((key, _) => key != name) }
+  }
+
+  sections
+}
+
+// The names are in capitals.
+pub fn Sections.list(self) -> List<Section> { @by_name.values() }
+
+pub fn Sections.has(self, section: Str) -> Bool { @by_name.has(section) }
+
+// Returns none if the key is missing or has no value.
+pub fn Sections.text(self, section: Str, key: Str) -> Text? {
+  found = try @by_name.get(section)
+  match found.entries.filter(entry => entry.key.equals_no_case_ascii(key)) {
+    [] => none
+    [entry] => if entry.value.is_empty() { none } else { entry.value }
+    else => fail BadDraft { reason: "[{section}] gives {key} twice" }
+  }
+}
+
+// A comment may follow any value that isn't free text.
+fn without_comment(value: Str) -> Str { value.cut(';').0.trim() }
+
+pub fn Sections.value(self, section: Str, key: Str) -> Text? {
+  text = try @text(section, key)
+  value = without_comment(text)
+  if value.is_empty() { none } else { value }
+}
+
+pub fn Sections.flag(self, section: Str, key: Str) -> Bool? {
+  value = try @value(section, key)
+  match value.lower_ascii() {
+    "true" | "yes" | "on" | "1" => true
+    "false" | "no" | "off" | "0" => false
+    else => fail BadDraft { reason: "[{section}] {key} should be true or false, not '{value}'" }
+  }
+}
+
+pub fn parse_number(text: Str, place: Str) -> Int {
+  if text.to_int() is some(number) and number >= 0 { return number }
+  fail BadDraft { reason: "{place} should be a whole number, not '{text}'" }
+}
+
+pub fn Sections.number(self, section: Str, key: Str) -> Int? {
+  value = try @value(section, key)
+  parse_number(value, "[{section}] {key}")
+}
+
+// Reads a section whose keys are numbers. A missing section is empty.
+pub fn Sections.numbered(self, section: Str) -> Map<Int, Text> {
+  var values = Map<Int, Text>()
+  found = @by_name.get(section) else return values
+  for entry in found.entries {
+    number = parse_number(entry.key, "each key of [{section}]")
+    if values.has(number) { fail BadDraft { reason: "[{section}] gives {number} twice" } }
+    values[number] = without_comment(entry.value)
+  }
+
+  values
+}
+
+// How many shafts, pedals, ends or picks a draft has.
+pub data Count { size: Int, noun: Text }
+
+fn Count.check(self, number: Int, section: Str) {
+  if not (1 <= number <= @size) {
+    fail BadDraft { reason: "[{section}] names {@noun} {number}, but the draft has {@size}" }
+  }
+}
+
+// Reads a section of lines such as 3=1,4. The lists come sorted and without repeats, and without 0,
+// which stands for none.
+pub fn Sections.lists(self, section: Str, keys: Count, items: Count) -> Map<Int, List<Int>> {
+  var lists = Map<Int, List<Int>>()
+  for key, value in @numbered(section) {
+    var list = List<Int>()
+    for word in value.split(',') {
+      if word.is_blank() { continue }
+      number = parse_number(word.trim(), "each part of [{section}] {key}")
+      if number == 0 { continue }
+      items.check(number, section)
+      list.push(number)
+    }
+
+    if list.is_empty() { continue }
+    keys.check(key, section)
+    list.sort()
+    list.dedup()
+    lists[key] = list
+  }
+
+  lists
+}
