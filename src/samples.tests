@@ -79,3 +79,32 @@ pub const twill_file = """
   4=4
 
   """
+
+pub type Number = Int where 1 <= it <= 6
+pub type Dye = Int where 1 <= it <= 2
+
+// A small draft for a test to generate. Its numbers are few, so that they often coincide.
+pub data Sketch {
+  shed: Shed,
+  ends: List<(List<Number>, Dye)>,
+  picks: List<(List<Number>, Dye)>,
+  ties: [[Bool; 6]; 6],
+  most_shafts_per_end: Dye,
+}
+
+fn tidy(numbers: [Number]) -> List<Int> { Set.of(numbers.map(n => Int(n))).keys().sorted() }
+
+pub fn Sketch.draft(self) -> Draft {
+  var tie_up = Map<Int, List<Int>>(), ends = List<End>()
+  for pedal, tied in @ties {
+    tie_up[pedal + 1] = [1, 2, 3, 4, 5, 6].filter(n => tied[n - 1])
+  }
+
+  for (shafts, dye) in @ends {
+    ends.push(End { shafts: tidy(shafts.first_items(@most_shafts_per_end)), color: Int(dye) })
+  }
+
+  picks =
+    @picks.map(((pedals, dye)) => Pick { pedals: tidy(pedals.first_items(3)), color: Int(dye) })
+  Draft { shaft_count: 6, pedal_count: 6, shed: @shed, ends, picks, tie_up }
+}
