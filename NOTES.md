@@ -26,3 +26,9 @@
   that's larger than the file's size in bytes. Colors for threads beyond the count are ignored.
 - A file with both a treadling and a liftplan is refused if they weave different cloth.
 - Colors are told apart by their numbers, and needn't be in the color table.
+
+## Fitting
+- The shed stays as the draft has it, rising or sinking.
+- An end that never moves is put on no shaft, and a pick that moves nothing has no pedal.
+- An end is left on several shafts only if the loom hasn't enough to put each end on one.
+- Shafts and pedals keep their old order, as far as they can.
