@@ -32,3 +32,6 @@
 - An end that never moves is put on no shaft, and a pick that moves nothing has no pedal.
 - An end is left on several shafts only if the loom hasn't enough to put each end on one.
 - Shafts and pedals keep their old order, as far as they can.
+- A draft in which no end ever moves is refused.
+- The fitted draft is UTF-8 and always has a tie-up and a treadling. It keeps the title, notes,
+  colors, symbols, spacing and thickness, and drops private and unknown sections.

@@ -35,6 +35,11 @@ pub spec fn Draft.has_warp_on_top(self, end: End, pick: Pick) -> Bool {
   if @shed == :rising { moves } else { not moves }
 }
 
+// Returns the shafts of each pedal in turn. A pedal that the tie-up leaves out has none.
+pub fn Draft.ties(self) -> List<List<Int>> {
+  List.filled_by(@pedal_count, at => @tie_up.get(at + 1) else [])
+}
+
 // Returns the shafts that move when these pedals are pressed together.
 pub fn Draft.shafts_moved_by(self, pedals: [Int]) -> Set<Int> {
   claim every shaft: Int {

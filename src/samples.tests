@@ -108,3 +108,20 @@ pub fn Sketch.draft(self) -> Draft {
     @picks.map(((pedals, dye)) => Pick { pedals: tidy(pedals.first_items(3)), color: Int(dye) })
   Draft { shaft_count: 6, pedal_count: 6, shed: @shed, ends, picks, tie_up }
 }
+
+fn numbered_lines(values: [List<Int>]) -> Text {
+  var text = ""
+  for at, list in values { text.add("{at + 1}={list.map(n => "{n}").join(",")}\n") }
+  text
+}
+
+// Writes a draft as another program might, without the real writer.
+pub fn file_of(draft: Draft) -> Text {
+  "[WIF]\n[WEAVING]\nShafts={draft.shaft_count}\nTreadles={draft.pedal_count}\n"
+    + "Rising Shed={if draft.shed == :rising { "yes" } else { "no" }}\n"
+    + "[THREADING]\n{numbered_lines(draft.ends.map(end => end.shafts))}"
+    + "[TIEUP]\n{numbered_lines(draft.ties())}"
+    + "[TREADLING]\n{numbered_lines(draft.picks.map(pick => pick.pedals))}"
+    + "[WARP COLORS]\n{numbered_lines(draft.ends.map(end => [end.color].filter_map(c => c)))}"
+    + "[WEFT COLORS]\n{numbered_lines(draft.picks.map(pick => [pick.color].filter_map(c => c)))}"
+}

@@ -1,6 +1,6 @@
 // Drafts in the Weaving Information File format, version 1.1. WIF calls a pedal a treadle.
 import ./draft { Draft, End, Palette, Pick }
-import ./ini { Ini }
+import ./ini { Entry, Ini, Section }
 import ./wif_sections { BadDraft, Count, Sections, parse_number }
 
 pub data Wif { draft: Draft, sections: Sections }
@@ -108,4 +108,81 @@ fn with_liftplan(threaded: Draft, sections: Sections, shafts: Count, picks: Coun
   var draft = Draft { ..threaded, pedal_count: picks.size, tie_up }
   for y in 0..picks.size { draft.picks[y].pedals = [y + 1] }
   draft
+}
+
+// These don't mention shafts or pedals, so they hold for any draft of the same cloth. Any other
+// section, such as a program's private one, may describe the old loom.
+const carried_sections: List<Text> = [
+  "TEXT",
+  "NOTES",
+  "COLOR PALETTE",
+  "COLOR TABLE",
+  "WARP SYMBOL PALETTE",
+  "WARP SYMBOL TABLE",
+  "WEFT SYMBOL PALETTE",
+  "WEFT SYMBOL TABLE",
+  "WARP COLORS",
+  "WARP SYMBOLS",
+  "WARP SPACING",
+  "WARP SPACING ZOOM",
+  "WARP THICKNESS",
+  "WARP THICKNESS ZOOM",
+  "WEFT COLORS",
+  "WEFT SYMBOLS",
+  "WEFT SPACING",
+  "WEFT SPACING ZOOM",
+  "WEFT THICKNESS",
+  "WEFT THICKNESS ZOOM",
+]
+
+// Writes the draft's threading, tie-up and treadling. The yarns, with their colors, and the
+// designer's notes come from `source`.
+pub fn write_wif(draft: Draft, source: Sections) -> Text {
+  var body = [
+    section_of("WEAVING", [
+      ("Shafts", "{draft.shaft_count}"),
+      ("Treadles", "{draft.pedal_count}"),
+      ("Rising Shed", "{draft.shed == :rising}"),
+    ]),
+    side_section(source, "WARP", draft.ends.size),
+    side_section(source, "WEFT", draft.picks.size),
+  ].list()
+
+  body.append(source.list().filter(section => carried_sections.has(section.name)))
+  body.push(list_section("THREADING", draft.ends.map(end => end.shafts)))
+  body.push(list_section("TIEUP", draft.ties()))
+  body.push(list_section("TREADLING", draft.picks.map(pick => pick.pedals)))
+
+  // The date and the developers are the format's own, and every WIF 1.1 file has them.
+  header = section_of("WIF", [
+    ("Version", "1.1"),
+    ("Date", "April 20, 1997"),
+    ("Developers", "wif@mhsoft.com"),
+    ("Source Program", "Tweed Draft Loom Fitter"),
+  ])
+
+  contents = section_of("CONTENTS", body.map(section => (section.name, "true")))
+  ini.format([header, contents] + body)
+}
+
+fn section_of(name: Str, pairs: [(Text, Text)]) -> Section {
+  Section { name, entries: pairs.map(((key, value)) => Entry { key, value }) }
+}
+
+fn side_section(source: Sections, name: Str, threads: Int) -> Section {
+  var section = section_of(name, [("Threads", "{threads}")])
+  section.entries.append(
+    source.entries(name).filter(entry => not entry.key.equals_no_case_ascii("Threads"))
+  )
+  section
+}
+
+fn list_section(name: Str, lists: [List<Int>]) -> Section {
+  var entries = List<Entry>()
+  for at, list in lists {
+    value = if list.is_empty() { "0" } else { list.map(number => "{number}").join(",") }
+    entries.push(Entry { key: "{at + 1}", value })
+  }
+
+  Section { name, entries }
 }

@@ -95,3 +95,14 @@ test "a damaged file is either read or refused" (position: u16, new_byte: u8?) {
   draft = read_wif(file).draft catch _ { return }
   expect draft.weaves_same_cloth_as(draft)
 }
+
+test "what's written reads back the same, with its yarns and notes but nothing private" {
+  extras = "[NOTES]\n1=Waulk well\n[WARP SPACING]\n2=0.5\n[PRIVATE Other Layout]\nShaft=9\n"
+  source = read_wif(twill_file.replace("Threads=4", "Spacing=0.1") + extras)
+  written = write_wif(source.draft, source.sections)
+  expect read_wif(written).draft == source.draft
+  expect written.contains("[WARP]\nThreads=4\nSpacing=0.1\nColor=1\n")
+  expect written.contains("Title=Twill; 100% wool\n") and written.contains("1=Waulk well\n")
+  expect written.contains("\nWARP SPACING=true\n") and written.contains("[WARP SPACING]\n2=0.5\n")
+  expect not written.contains("PRIVATE")
+}

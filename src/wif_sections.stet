@@ -1,5 +1,5 @@
 // The sections of a WIF file, and the kinds of value in them. WIF ignores the case of names.
-import ./ini { Section }
+import ./ini { Entry, Section }
 
 // The file is INI, but doesn't describe one cloth.
 pub data BadDraft { reason: Text }
@@ -28,10 +28,15 @@ pub fn Sections.list(self) -> List<Section> { @by_name.values() }
 
 pub fn Sections.has(self, section: Str) -> Bool { @by_name.has(section) }
 
+// A missing section has none.
+pub fn Sections.entries(self, section: Str) -> [Entry] {
+  found = @by_name.get(section) else return []
+  found.entries
+}
+
 // Returns none if the key is missing or has no value.
 pub fn Sections.text(self, section: Str, key: Str) -> Text? {
-  found = try @by_name.get(section)
-  match found.entries.filter(entry => entry.key.equals_no_case_ascii(key)) {
+  match @entries(section).filter(entry => entry.key.equals_no_case_ascii(key)) {
     [] => none
     [entry] => if entry.value.is_empty() { none } else { entry.value }
     else => fail BadDraft { reason: "[{section}] gives {key} twice" }
@@ -66,11 +71,10 @@ pub fn Sections.number(self, section: Str, key: Str) -> Int? {
   parse_number(value, "[{section}] {key}")
 }
 
-// Reads a section whose keys are numbers. A missing section is empty.
+// Reads a section whose keys are numbers.
 pub fn Sections.numbered(self, section: Str) -> Map<Int, Text> {
   var values = Map<Int, Text>()
-  found = @by_name.get(section) else return values
-  for entry in found.entries {
+  for entry in @entries(section) {
     number = parse_number(entry.key, "each key of [{section}]")
     if values.has(number) { fail BadDraft { reason: "[{section}] gives {number} twice" } }
     values[number] = without_comment(entry.value)

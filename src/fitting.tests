@@ -1,0 +1,49 @@
+import ./ini { Ini, NotIni }
+import ./loom { Feet }
+import ./pedals { TooFewPedals }
+import ./samples { Number, Sketch, draft_of, file_of, picture, twill, twill_file }
+
+const home_loom = Loom { shafts: 4, pedals: 6 }
+
+fn fit_draft(draft: Draft, loom: Loom = home_loom) -> Fitted { fit(read_wif(file_of(draft)), loom) }
+
+test "an eight-shaft twill is fitted to four shafts" {
+  wide = draft_of("1 2 3 4 5 6 7 8", "1256 2367 3478 1458 1256 2367 3478 1458", "1 2 3 4 5 6 7 8")
+  expect fit_draft(wide).draft == draft_of("1 2 3 4 1 2 3 4", "12 23 34 14", "1 2 3 4 1 2 3 4")
+}
+
+test "what won't fit is refused" {
+  expect fit_draft(twill(), Loom { shafts: 3, pedals: 6 }) fails TooFewShafts { .. }
+  expect fit_draft(twill(), Loom { shafts: 4, pedals: 3 }) fails TooFewPedals { lifts: 4, .. }
+  expect fit_draft(draft_of("1 2", "3", "1")) fails NothingWoven {}
+}
+
+test "a file that reads back as another cloth, or as too large, is refused" {
+  source = read_wif(twill_file)
+  (from, to) = each(("4=1,4", "4=1"), ("2=40,30,20", "2=0,0,0"), ("Shafts=4", "Shafts=5"))
+  Ini.parse.answer_next(Ini.parse(twill_file.replace(from, to)))
+  expect fit(source, home_loom) fails FailedCheck {}
+}
+
+test "a file that can't be read back is refused" {
+  source = read_wif(twill_file)
+  Ini.parse.answer_next([])
+  expect fit(source, home_loom) fails FailedCheck {}
+}
+
+test "the check never has to refuse a real fit" (
+  sketch: Sketch,
+  shafts: Number,
+  pedals: Number,
+  feet: Feet,
+) {
+  draft = sketch.draft()
+  if draft.ends.is_empty() or draft.picks.is_empty() { return }
+
+  fitted = fit_draft(draft, Loom { shafts, pedals, feet }) catch e {
+    expect e is TooFewShafts(_) | TooFewPedals(_) | NothingWoven(_)
+    return
+  }
+
+  expect picture(read_wif(fitted.file).draft) == picture(draft)
+}
