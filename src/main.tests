@@ -1,0 +1,66 @@
+// These tests run the real main on a simulated machine, with the real configparser.
+import server/scenarios { CommandResult, main_host, read_file, run_command }
+import ./samples { draft_of, file_of, picture, twill_file }
+
+fn wide_twill() -> Text {
+  file_of(draft_of("1 2 3 4 5 6 7 8", "1256 2367 3478 1458", "1 2 3 4"))
+}
+
+fn with_tool(scene: fn()) {
+  files = [
+    ("in/wide.WIF", wide_twill().bytes),
+    ("twill.wif", twill_file.bytes),
+    ("letter.txt", "Dear Morag,\n".bytes),
+  ]
+
+  scenarios.run(main, autostart: false, files: files, scene)
+}
+
+fn refused(exit_code: Int, message: Str) -> CommandResult {
+  CommandResult { exit_code, stderr: "loomfit: {message}\n" }
+}
+
+test "a draft is fitted and written" with scenarios {
+  with_tool(() => {
+    expect run_command("in/wide.WIF out --shafts 4 --pedals 6") == CommandResult {
+      stdout: "Fitted from 8 shafts to 4 shafts and 4 pedals.\nWrote out/wide-fitted.wif.\n",
+    }
+
+    written = read_wif(read_file("out/wide-fitted.wif") else "").draft
+    expect picture(written) == "||--||-- -||--||- --||--|| |--||--|"
+    expect read_file("in/wide.WIF") == wide_twill()
+  })
+}
+
+test "a draft that won't fit is explained, and nothing is written" with scenarios {
+  with_tool(() => {
+    expect run_command("in/wide.WIF out --shafts 3 --pedals 6") == refused(1, """
+      the draft won't fit: it needs 4 shafts, and the loom has 3. No two of these always move together:
+      Shaft  Heddles  Old shafts
+          1        2  1, 5
+          2        2  2, 6
+          3        2  3, 7
+          4        2  4, 8
+      """)
+
+    expect run_command("in/wide.WIF out --shafts 4 --pedals 3 --feet 1") == refused(
+      1,
+      "the draft won't fit: the shafts fit, but it needs 4 pedals to weave with one at a time, "
+        + "and the loom has 3. Pressing two at once (--feet 2) may take fewer.",
+    )
+
+    expect read_file("out/wide-fitted.wif") is none
+  })
+}
+
+test "bad input exits with 2, and a failed write with 3" with scenarios {
+  with_tool(() => {
+    expect run_command("gone.wif out --shafts 4 --pedals 6")
+      == refused(2, "gone.wif: no such file or folder")
+    expect run_command("letter.txt out --shafts 4 --pedals 6")
+      == refused(2, "letter.txt can't be read as a draft: line 1 comes before any [section]")
+    expect run_command("twill.wif out --shafts 0 --pedals 6").exit_code == 2
+    expect run_command("twill.wif out --shafts 4 --pedals 6 --feet 3").exit_code == 2
+    expect run_command("twill.wif letter.txt --shafts 4 --pedals 6").exit_code == 3
+  })
+}

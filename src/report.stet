@@ -1,0 +1,59 @@
+// Tells the weaver how a fit came out, or why there isn't one.
+import unicode
+import ./draft { Draft }
+import ./fitting { Fitted }
+import ./loom { Loom }
+import ./pedals { TooFewPedals }
+import ./shafts { Group, Rethreaded }
+
+fn needs(draft: Draft) -> Text {
+  "{draft.shaft_count.with_noun("shaft", "shafts")} and {draft.pedal_count.with_noun("pedal", "pedals")}"
+}
+
+pub fn summary(fitted: Fitted) -> Text {
+  draft = fitted.draft
+  var text =
+    "Fitted from {fitted.original.shaft_count.with_noun("shaft", "shafts")} to {needs(draft)}.\n"
+  if draft.picks.any(pick => pick.pedals.size > 1) {
+    text.add("Some picks take two pedals at once.\n")
+  }
+
+  if draft.ends.any(end => end.shafts.size > 1) {
+    text.add("Some ends are on more than one shaft, so they need long-eyed heddles.\n")
+  }
+
+  text
+}
+
+// Lists each shaft with its count of heddles and the old shafts that it replaces.
+pub fn shaft_table(draft: Draft, sources: [List<Group>]) -> Text {
+  var heddles = List.filled(sources.size, 0)
+  for end in draft.ends {
+    for shaft in end.shafts { heddles[shaft - 1] += 1 }
+  }
+
+  var rows: List<List<Text>> = [["Shaft", "Heddles", "Old shafts"]]
+  for at, source in sources {
+    old_shafts = source.map(group => group.map(shaft => "{shaft}").join("+")).join(", ")
+    rows.push(["{at + 1}", "{heddles[at]}", old_shafts])
+  }
+
+  unicode.format_table(rows, [:right, :right])
+}
+
+pub fn explain_shafts(fewest: Rethreaded, loom: Loom) -> Text {
+  "it needs {fewest.draft.shaft_count} shafts, and the loom has {loom.shafts}. "
+    + "No two of these always move together:\n"
+    + shaft_table(fewest.draft, fewest.sources).trim_end()
+}
+
+pub fn explain_pedals(shortage: TooFewPedals, loom: Loom) -> Text {
+  advice = if loom.feet == 1 {
+    "Pressing two at once (--feet 2) may take fewer."
+  } else {
+    "The draft's own pedals don't fit either."
+  }
+
+  "the shafts fit, but it needs {shortage.lifts} pedals to weave with one at a time, "
+    + "and the loom has {loom.pedals}. {advice}"
+}
