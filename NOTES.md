@@ -35,3 +35,8 @@
 - A draft in which no end ever moves is refused.
 - The fitted draft is UTF-8 and always has a tie-up and a treadling. It keeps the title, notes,
   colors, symbols, spacing and thickness, and drops private and unknown sections.
+
+## Repeats and floats
+- The repeat is the shortest run of fitted ends, or of picks, with their colors, that makes the
+  whole draft. It has to come twice in full, and may then be cut short. Otherwise it's the whole
+  draft.

@@ -23,7 +23,12 @@ fn refused(exit_code: Int, message: Str) -> CommandResult {
 test "a draft is fitted and written" with scenarios {
   with_tool(() => {
     expect run_command("in/wide.WIF out --shafts 4 --pedals 6") == CommandResult {
-      stdout: "Fitted from 8 shafts to 4 shafts and 4 pedals.\nWrote out/wide-fitted.wif.\n",
+      stdout: """
+        Fitted from 8 shafts to 4 shafts and 4 pedals.
+        The cloth is 8 ends by 4 picks, and its repeat is 4 ends by 4 picks.
+        Wrote out/wide-fitted.wif.
+
+        """,
     }
 
     written = read_wif(read_file("out/wide-fitted.wif") else "").draft

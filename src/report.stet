@@ -4,10 +4,15 @@ import ./draft { Draft }
 import ./fitting { Fitted }
 import ./loom { Loom }
 import ./pedals { TooFewPedals }
+import ./repeat { one_repeat }
 import ./shafts { Group, Rethreaded }
 
 fn needs(draft: Draft) -> Text {
   "{draft.shaft_count.with_noun("shaft", "shafts")} and {draft.pedal_count.with_noun("pedal", "pedals")}"
+}
+
+fn size_of(draft: Draft) -> Text {
+  "{draft.ends.size.with_noun("end", "ends")} by {draft.picks.size.with_noun("pick", "picks")}"
 }
 
 pub fn summary(fitted: Fitted) -> Text {
@@ -22,6 +27,8 @@ pub fn summary(fitted: Fitted) -> Text {
     text.add("Some ends are on more than one shaft, so they need long-eyed heddles.\n")
   }
 
+  tile = one_repeat(draft)
+  text.add("The cloth is {size_of(draft)}, and its repeat is {size_of(tile)}.\n")
   text
 }
 

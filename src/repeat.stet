@@ -1,0 +1,47 @@
+// Finds the smallest part of a draft that makes all of it when it's woven over and over.
+import ./draft { Draft }
+
+pub spec fn repeats_every<T: Equal + Exact>(threads: [T], length: Int) -> Bool {
+  length >= 1 and every at in 0..threads.size { threads[at] == threads[at % length] }
+}
+
+// The last repeat may be cut short, as it is by the end that balances a point twill. But a part has
+// to come twice in full to count, or 1 2 2 1 would be taken for a repeat of 1 2 2.
+pub fn repeat_length<T: Equal>(threads: [T]) -> Size {
+  claim result <= threads.size
+  claim threads.is_empty() or repeats_every(threads, result)
+  claim result == threads.size or 2 * result <= threads.size
+  claim every shorter in 1..result {
+    2 * shorter > threads.size or not repeats_every(threads, shorter)
+  }
+
+  for length in 1..threads.size / 2 + 1 {
+    if has_period(threads, length) { return length }
+  }
+
+  threads.size
+}
+
+fn has_period<T: Equal>(threads: [T], length: Int) -> Bool {
+  require length >= 1
+  claim result == repeats_every(threads, length)
+
+  for at in length..threads.size {
+    if threads[at] != threads[at % length] { return false }
+  }
+
+  true
+}
+
+// A thread's color is part of the pattern, as well as its shafts or pedals.
+pub fn one_repeat(draft: Draft) -> Draft {
+  claim identical(result, Draft { ..draft, ends: result.ends, picks: result.picks })
+  claim every x, end in draft.ends { end == result.ends[x % result.ends.size] }
+  claim every y, pick in draft.picks { pick == result.picks[y % result.picks.size] }
+
+  Draft {
+    ..draft,
+    ends: draft.ends[..repeat_length(draft.ends)],
+    picks: draft.picks[..repeat_length(draft.picks)],
+  }
+}
