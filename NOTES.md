@@ -40,3 +40,6 @@
 - The repeat is the shortest run of fitted ends, or of picks, with their colors, that makes the
   whole draft. It has to come twice in full, and may then be cut short. Otherwise it's the whole
   draft.
+- Floats are measured on both sides of the cloth, as if the repeat went on forever each way. Each
+  thread is reported once, with its longest float.
+- A thread that's never tied down is always too long. It still counts as a crossing for the others.

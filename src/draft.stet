@@ -63,6 +63,18 @@ pub fn Draft.row(self, pick: Pick) -> List<Bool> {
   @ends.map(end => end.shafts.any(shaft => moved.has(shaft)) == (@shed == :rising))
 }
 
+// Returns, for each pick, whether this end lies on top of it.
+pub fn Draft.column(self, end: End) -> List<Bool> {
+  claim result.size == @picks.size
+  claim every at, pick in @picks { result[at] == @has_warp_on_top(end, pick) }
+
+  @picks.map(pick => pick.pedals.any(pedal => @moves(pedal, end)) == (@shed == :rising))
+}
+
+fn Draft.moves(self, pedal: Int, end: End) -> Bool {
+  @tie_up.get(pedal) is some(tied) and end.shafts.any(shaft => tied.has(shaft))
+}
+
 pub spec fn is_same_cloth(a: Draft, b: Draft) -> Bool {
   a.ends.size == b.ends.size
     and a.picks.size == b.picks.size

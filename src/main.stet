@@ -12,11 +12,12 @@ import ./wif_sections { BadDraft }
 
 // Rearranges a WIF weaving draft for a smaller loom, without changing the cloth.
 data Options {
-  draft: cli.File,     // the WIF file to read
-  folder: cli.File,    // where to write
-  shafts: AtLeastOne,  // how many shafts the loom has
-  pedals: AtLeastOne,  // how many pedals the loom has
-  feet: Feet = 2,      // how many pedals may be pressed at once, 1 or 2
+  draft: cli.File,            // the WIF file to read
+  folder: cli.File,           // where to write
+  shafts: AtLeastOne,         // how many shafts the loom has
+  pedals: AtLeastOne,         // how many pedals the loom has
+  feet: Feet = 2,             // how many pedals may be pressed at once, 1 or 2
+  max_float: AtLeastOne = 7,  // warn of a loose thread that passes more threads than this
 }
 
 Options is cli.Cli { draft as "DRAFT", folder as "FOLDER" }
@@ -82,6 +83,7 @@ fn run(options: Options) {
   folder = options.folder.path()
   loom = Loom { shafts: options.shafts, pedals: options.pedals, feet: options.feet }
   fitted = fit_or_explain(read_source(input), loom)
+  findings = report.examine(fitted.draft, options.max_float)
 
   name = pattern_name(options.draft.setting().path_text())
   draft_path: Path = "{folder}/{name}-fitted.wif"
@@ -89,7 +91,7 @@ fn run(options: Options) {
     fail Failure { trouble: :not_written, message: e.unquoted() }
   }
 
-  Console.print("{report.summary(fitted)}Wrote {draft_path}.")
+  Console.print("{report.summary(fitted, findings)}Wrote {draft_path}.")
 }
 
 fn main() -> u8 {

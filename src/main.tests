@@ -1,5 +1,5 @@
 // These tests run the real main on a simulated machine, with the real configparser.
-import server/scenarios { CommandResult, main_host, read_file, run_command }
+import server/scenarios { CommandResult, main_host, read_file, run_command, write_file }
 import ./samples { draft_of, file_of, picture, twill_file }
 
 fn wide_twill() -> Text {
@@ -26,6 +26,8 @@ test "a draft is fitted and written" with scenarios {
       stdout: """
         Fitted from 8 shafts to 4 shafts and 4 pedals.
         The cloth is 8 ends by 4 picks, and its repeat is 4 ends by 4 picks.
+        The longest warp float is 2.
+        The longest weft float is 2.
         Wrote out/wide-fitted.wif.
 
         """,
@@ -34,6 +36,24 @@ test "a draft is fitted and written" with scenarios {
     written = read_wif(read_file("out/wide-fitted.wif") else "").draft
     expect picture(written) == "||--||-- -||--||- --||--|| |--||--|"
     expect read_file("in/wide.WIF") == wide_twill()
+  })
+}
+
+test "long floats are a warning, and the draft is still written" with scenarios {
+  with_tool(() => {
+    write_file("loose.wif", file_of(draft_of("1 2 3 0", "1 23", "1 1 2 1")))
+    expect run_command("loose.wif out --shafts 4 --pedals 6 --max-float 2") == CommandResult {
+      stdout: """
+        Fitted from 3 shafts to 2 shafts and 2 pedals.
+        The cloth is 4 ends by 4 picks, and its repeat is 4 ends by 4 picks.
+        The longest warp float is 3.
+        Warning: 4 ends in each repeat float further than 2, including 1 never tied down.
+        The longest weft float is 3.
+        Warning: 3 picks in each repeat float further than 2.
+        Wrote out/loose-fitted.wif.
+
+        """,
+    }
   })
 }
 

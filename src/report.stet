@@ -2,10 +2,19 @@
 import unicode
 import ./draft { Draft }
 import ./fitting { Fitted }
+import ./floats { Float, Floats, measure_floats }
 import ./loom { Loom }
 import ./pedals { TooFewPedals }
 import ./repeat { one_repeat }
 import ./shafts { Group, Rethreaded }
+
+// What was found out about a fitted draft.
+pub data Findings { tile: Draft, floats: Floats, max_float: Int }
+
+pub fn examine(draft: Draft, max_float: Int) -> Findings {
+  tile = one_repeat(draft)
+  Findings { tile, floats: measure_floats(tile), max_float }
+}
 
 fn needs(draft: Draft) -> Text {
   "{draft.shaft_count.with_noun("shaft", "shafts")} and {draft.pedal_count.with_noun("pedal", "pedals")}"
@@ -15,7 +24,7 @@ fn size_of(draft: Draft) -> Text {
   "{draft.ends.size.with_noun("end", "ends")} by {draft.picks.size.with_noun("pick", "picks")}"
 }
 
-pub fn summary(fitted: Fitted) -> Text {
+pub fn summary(fitted: Fitted, findings: Findings) -> Text {
   draft = fitted.draft
   var text =
     "Fitted from {fitted.original.shaft_count.with_noun("shaft", "shafts")} to {needs(draft)}.\n"
@@ -27,8 +36,25 @@ pub fn summary(fitted: Fitted) -> Text {
     text.add("Some ends are on more than one shaft, so they need long-eyed heddles.\n")
   }
 
-  tile = one_repeat(draft)
-  text.add("The cloth is {size_of(draft)}, and its repeat is {size_of(tile)}.\n")
+  text.add("The cloth is {size_of(draft)}, and its repeat is {size_of(findings.tile)}.\n")
+  text.add(float_summary("warp", "end", findings.floats.ends, findings.max_float))
+  text.add(float_summary("weft", "pick", findings.floats.picks, findings.max_float))
+  text
+}
+
+fn float_summary(side: Str, thread: Str, floats: [Float], max_float: Int) -> Text {
+  var text = ""
+  lengths = floats.filter_map(float => float.run?.length)
+  if lengths.max() is some(longest) { text.add("The longest {side} float is {longest}.\n") }
+
+  overlong = floats.count(float => float.is_over(max_float))
+  if overlong > 0 {
+    threads = overlong.with_noun("{thread} in each repeat floats", "{thread}s in each repeat float")
+    endless = floats.size - lengths.size
+    untied = if endless > 0 { ", including {endless} never tied down" } else { "" }
+    text.add("Warning: {threads} further than {max_float}{untied}.\n")
+  }
+
   text
 }
 
