@@ -43,3 +43,8 @@
 - Floats are measured on both sides of the cloth, as if the repeat went on forever each way. Each
   thread is reported once, with its longest float.
 - A thread that's never tied down is always too long. It still counts as a crossing for the others.
+
+## Writing
+- A run replaces the files of an earlier one with the same name. If it's cut short, it may leave a
+  draft with no sheet. A refused draft leaves the earlier files as they were.
+- The sheet is headed by the draft's title, or else by its file's name.

@@ -7,13 +7,14 @@ import ./ini { NotIni }
 import ./loom { AtLeastOne, Feet, Loom }
 import ./pedals { TooFewPedals }
 import ./report
+import ./sheet { threading_sheet }
 import ./wif { Wif, read_wif }
 import ./wif_sections { BadDraft }
 
 // Rearranges a WIF weaving draft for a smaller loom, without changing the cloth.
 data Options {
   draft: cli.File,            // the WIF file to read
-  folder: cli.File,           // where to write
+  folder: cli.File,           // where to write the fitted draft and its threading sheet
   shafts: AtLeastOne,         // how many shafts the loom has
   pedals: AtLeastOne,         // how many pedals the loom has
   feet: Feet = 2,             // how many pedals may be pressed at once, 1 or 2
@@ -69,29 +70,44 @@ fn pattern_name(path: Str) -> Str {
   if name.lower_ascii().ends_with(".wif") { name[..name.size - 4] } else { name }
 }
 
-fn save(fitted: Fitted, input: Path, folder: Path, draft_path: Path) {
+data Output { path: Path, text: Text }
+
+// The old sheet goes first and the new one comes last, so that a sheet is never left beside a draft
+// that it wasn't made for, even if this is cut short.
+fn save(input: Path, folder: Path, draft: Output, sheet: Output) {
   io.make_folders(folder)
-  if io.is_same_file(input, draft_path) {
-    fail Failure { trouble: :bad_input, message: "{draft_path} is the draft that's being read" }
+  _lock = io.lock("{folder}/")
+  for path in [draft.path, sheet.path] {
+    if io.is_same_file(input, path) {
+      fail Failure { trouble: :bad_input, message: "{path} is the draft that's being read" }
+    }
   }
 
-  io.save(draft_path, fitted.file)
+  io.remove(sheet.path)
+  io.save(draft.path, draft.text)
+  io.save(sheet.path, sheet.text)
 }
 
 fn run(options: Options) {
   input = options.draft.path()
   folder = options.folder.path()
   loom = Loom { shafts: options.shafts, pedals: options.pedals, feet: options.feet }
-  fitted = fit_or_explain(read_source(input), loom)
+  source = read_source(input)
+  fitted = fit_or_explain(source, loom)
   findings = report.examine(fitted.draft, options.max_float)
 
   name = pattern_name(options.draft.setting().path_text())
-  draft_path: Path = "{folder}/{name}-fitted.wif"
-  save(fitted, input, folder, draft_path) catch io.Error(e) {
+  draft = Output { path: "{folder}/{name}-fitted.wif", text: fitted.file }
+  sheet = Output {
+    path: "{folder}/{name}-threading.txt",
+    text: threading_sheet(source.title else name, fitted, findings),
+  }
+
+  save(input, folder, draft, sheet) catch io.Error(e) {
     fail Failure { trouble: :not_written, message: e.unquoted() }
   }
 
-  Console.print("{report.summary(fitted, findings)}Wrote {draft_path}.")
+  Console.print("{report.summary(fitted, findings)}Wrote {draft.path} and {sheet.path}.")
 }
 
 fn main() -> u8 {

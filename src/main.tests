@@ -1,5 +1,8 @@
 // These tests run the real main on a simulated machine, with the real configparser.
-import server/scenarios { CommandResult, main_host, read_file, run_command, write_file }
+import sim
+import server/scenarios {
+  CommandResult, check_concurrent, main_host, read_file, run_command, write_file,
+}
 import ./samples { draft_of, file_of, picture, twill_file }
 
 fn wide_twill() -> Text {
@@ -10,6 +13,7 @@ fn with_tool(scene: fn()) {
   files = [
     ("in/wide.WIF", wide_twill().bytes),
     ("twill.wif", twill_file.bytes),
+    ("other/wide.wif", twill_file.bytes),
     ("letter.txt", "Dear Morag,\n".bytes),
   ]
 
@@ -28,13 +32,14 @@ test "a draft is fitted and written" with scenarios {
         The cloth is 8 ends by 4 picks, and its repeat is 4 ends by 4 picks.
         The longest warp float is 2.
         The longest weft float is 2.
-        Wrote out/wide-fitted.wif.
+        Wrote out/wide-fitted.wif and out/wide-threading.txt.
 
         """,
     }
 
     written = read_wif(read_file("out/wide-fitted.wif") else "").draft
     expect picture(written) == "||--||-- -||--||- --||--|| |--||--|"
+    expect (read_file("out/wide-threading.txt") else "").starts_with("wide\nFitted from 8 shafts")
     expect read_file("in/wide.WIF") == wide_twill()
   })
 }
@@ -50,7 +55,7 @@ test "long floats are a warning, and the draft is still written" with scenarios 
         Warning: 4 ends in each repeat float further than 2, including 1 never tied down.
         The longest weft float is 3.
         Warning: 3 picks in each repeat float further than 2.
-        Wrote out/loose-fitted.wif.
+        Wrote out/loose-fitted.wif and out/loose-threading.txt.
 
         """,
     }
@@ -74,7 +79,7 @@ test "a draft that won't fit is explained, and nothing is written" with scenario
         + "and the loom has 3. Pressing two at once (--feet 2) may take fewer.",
     )
 
-    expect read_file("out/wide-fitted.wif") is none
+    expect read_file("out/wide-fitted.wif") is none and read_file("out/wide-threading.txt") is none
   })
 }
 
@@ -87,5 +92,31 @@ test "bad input exits with 2, and a failed write with 3" with scenarios {
     expect run_command("twill.wif out --shafts 0 --pedals 6").exit_code == 2
     expect run_command("twill.wif out --shafts 4 --pedals 6 --feet 3").exit_code == 2
     expect run_command("twill.wif letter.txt --shafts 4 --pedals 6").exit_code == 3
+  })
+}
+
+// These two have the same name, so they write the same files.
+const fit_wide = "in/wide.WIF out --shafts 4 --pedals 6"
+const fit_other = "other/wide.wif out --shafts 4 --pedals 6"
+
+fn outputs() -> (Text?, Text?) {
+  (read_file("out/wide-fitted.wif"), read_file("out/wide-threading.txt"))
+}
+
+test "two runs at once act as if one ran after the other" with scenarios {
+  with_tool(() => check_concurrent(fit_wide, fit_other))
+}
+
+test "whatever fails, a sheet is only ever beside its own draft" with scenarios {
+  with_tool(() => {
+    expect run_command(fit_wide).exit_code == 0
+    wide = outputs()
+    expect run_command(fit_other).exit_code == 0
+    other = outputs()
+    expect other.1 is some(sheet) and sheet.starts_with("Twill; 100% wool\n")
+
+    exit_code = simulate(() => run_command(fit_wide).exit_code)
+    if exit_code == 0 { expect outputs() == wide }
+    expect [wide, other, (wide.0, none), (other.0, none)].has(outputs())
   })
 }

@@ -3,11 +3,11 @@ import ./draft { Draft, End, Palette, Pick }
 import ./ini { Entry, Ini, Section }
 import ./wif_sections { BadDraft, Count, Sections, parse_number }
 
-pub data Wif { draft: Draft, sections: Sections }
+pub data Wif { draft: Draft, title: Text?, sections: Sections }
 
 pub fn read_wif(file: [u8]) -> Wif {
   sections = Sections.new(Ini.parse(file))
-  Wif { draft: read_draft(sections, file.size), sections }
+  Wif { draft: read_draft(sections, file.size), title: sections.text("TEXT", "Title"), sections }
 }
 
 fn read_draft(sections: Sections, file_size: Int) -> Draft {

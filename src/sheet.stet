@@ -1,0 +1,131 @@
+// The threading sheet, a page of plain text to keep beside the loom.
+import printf
+import unicode
+import ./draft { Draft }
+import ./fitting { Fitted }
+import ./floats { Float }
+import ./report { Findings }
+
+const threads_per_line = 12  // Weavers thread in fours, and this many fit across a page.
+
+pub fn threading_sheet(title: Str, fitted: Fitted, findings: Findings) -> Text {
+  draft = fitted.draft
+  tile = findings.tile
+  ends = tile.ends.map(end => Step { numbers: end.shafts, color: end.color })
+  picks = tile.picks.map(pick => Step { numbers: pick.pedals, color: pick.color })
+  parts = [
+    (printf.replace_control_chars(title), report.summary(fitted, findings)),
+    ("SHAFTS", report.shaft_table(draft, fitted.sources)),
+    ("TIE-UP", tie_up(draft)),
+    ("THREADING", sequence(:threading, ends, draft.ends.size)),
+    ("TREADLING", sequence(:treadling, picks, draft.picks.size)),
+    ("COLORS", colors(draft)),
+    ("LONG FLOATS IN THE REPEAT", long_floats(findings)),
+  ]
+
+  parts
+    .filter(((_, body)) => not body.is_empty())
+    .map(((heading, body)) => "{heading}\n{body}")
+    .join("\n")
+}
+
+// Shows a dash for none.
+fn joined(numbers: [Int], separator: Str) -> Text {
+  if numbers.is_empty() { "-" } else { numbers.map(number => "{number}").join(separator) }
+}
+
+fn tie_up(draft: Draft) -> Text {
+  action = if draft.shed == :rising { "Raises shafts" } else { "Sinks shafts" }
+  var rows: List<List<Text>> = [["Pedal", action]]
+  for at, shafts in draft.ties() { rows.push(["{at + 1}", joined(shafts, " ")]) }
+  unicode.format_table(rows, [:right])
+}
+
+table Sequence | verb: Str | noun: Str | thread_label: Str | number_label: Str {
+  threading    | "Thread"  | "end"     | "End"             | "Shaft"
+  treadling    | "Weave"   | "pick"    | "Pick"            | "Pedal"
+}
+
+// An end with its shafts, or a pick with its pedals.
+data Step { numbers: List<Int>, color: Int? }
+
+fn sequence(kind: Sequence, steps: [Step], total: Int) -> Text {
+  times = total / steps.size
+  how_often = if times == 1 { "once" } else { "{times} times" }
+  left_over = total % steps.size
+  ending = if left_over > 0 { ", and then the first {left_over} again" } else { "" }
+  threads = if steps.size == 1 { "this {kind.noun}" } else { "these {steps.size} {kind.noun}s" }
+  var text = "{kind.verb} {threads} {how_often}{ending}.\n"
+  if steps.any(step => step.numbers.is_empty()) {
+    text.add("A dash means no {kind.number_label.lower_ascii()}.\n")
+  }
+
+  has_colors = steps.any(step => step.color is not none)
+  var rows = List<List<Text>>()
+  for first in 0..steps.size by threads_per_line {
+    line = steps[first..].first_items(threads_per_line)
+    rows.push([])
+    rows.push(labeled(kind.thread_label, List.filled_by(line.size, at => "{first + at + 1}")))
+    rows.push(labeled(kind.number_label, line.map(step => joined(step.numbers, "+"))))
+    if has_colors {
+      rows.push(labeled("Color", line.map(step => if step.color is some(n) { "{n}" } else { "-" })))
+    }
+  }
+
+  var alignments = List.filled(threads_per_line + 1, unicode.Align.right)
+  alignments[0] = :left
+  text + unicode.format_table(rows, alignments)
+}
+
+fn labeled(label: Str, take cells: List<Text>) -> List<Text> {
+  cells.insert(0, label)
+  cells
+}
+
+fn colors(draft: Draft) -> Text {
+  var counts = Map<Int, (Int, Int)>()
+  for color in draft.ends.filter_map(end => end.color) {
+    counts.get_or_insert(color, (0, 0)).0 += 1
+  }
+
+  for color in draft.picks.filter_map(pick => pick.color) {
+    counts.get_or_insert(color, (0, 0)).1 += 1
+  }
+
+  if counts.is_empty() { return "" }
+
+  scale = if draft.palette.range is some(range) { " ({range.replace(",", " to ")})" } else { "" }
+  var rows: List<List<Text>> = [["Color", "Ends", "Picks", "Red,green,blue{scale}"]]
+  for entry in counts.entry_list().sorted_by(entry => entry.key) {
+    (ends, picks) = entry.value
+    shade = draft.palette.colors.get(entry.key) else "not given"
+    rows.push(["{entry.key}", "{ends}", "{picks}", shade])
+  }
+
+  unicode.format_table(rows, [:right, :right, :right])
+}
+
+fn long_floats(findings: Findings) -> Text {
+  floats = findings.floats
+  var text = ""
+  for x, float in floats.ends {
+    if not float.is_over(findings.max_float) { continue }
+    text.add("End {x + 1} {describe(float, float.is_warp_on_top, "pick", floats.picks.size)}.\n")
+  }
+
+  for y, float in floats.picks {
+    if not float.is_over(findings.max_float) { continue }
+    text.add("Pick {y + 1} {describe(float, not float.is_warp_on_top, "end", floats.ends.size)}.\n")
+  }
+
+  text
+}
+
+// `crossed` is what the other threads are called, and the repeat has `count` of them.
+fn describe(float: Float, is_on_face: Bool, crossed: Str, count: Int) -> Text {
+  side = if is_on_face { "over" } else { "under" }
+  run = float.run else return "lies {side} every {crossed}, and is never tied down"
+  last = run.start + run.length
+  to = if last > count { "{last - count} of the next repeat" } else { "{last}" }
+  "floats {side} {run.length} {crossed}s, from {run.start + 1} to {to}"
+}

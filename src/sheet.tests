@@ -1,0 +1,111 @@
+import ./fitting { fit }
+import ./loom { Loom }
+import ./samples { Sketch, draft_of, file_of, twill_file }
+import ./wif { read_wif }
+
+fn fitted_from(file: Str) -> Fitted { fit(read_wif(file), Loom { shafts: 6, pedals: 6 }) }
+
+fn sheet_of(fitted: Fitted, max_float: Int = 7) -> Text {
+  threading_sheet("Tweed", fitted, report.examine(fitted.draft, max_float))
+}
+
+test "a whole sheet" {
+  expect sheet_of(fitted_from(twill_file)) == """
+    Tweed
+    Fitted from 4 shafts to 4 shafts and 4 pedals.
+    The cloth is 4 ends by 4 picks, and its repeat is 4 ends by 4 picks.
+    The longest warp float is 2.
+    The longest weft float is 2.
+
+    SHAFTS
+    Shaft  Heddles  Old shafts
+        1        1  1
+        2        1  2
+        3        1  3
+        4        1  4
+
+    TIE-UP
+    Pedal  Raises shafts
+        1  1 2
+        2  2 3
+        3  3 4
+        4  1 4
+
+    THREADING
+    Thread these 4 ends once.
+
+    End    1  2  3  4
+    Shaft  1  2  3  4
+    Color  1  2  1  1
+
+    TREADLING
+    Weave these 4 picks once.
+
+    Pick   1  2  3  4
+    Pedal  1  2  3  4
+    Color  1  1  2  1
+
+    COLORS
+    Color  Ends  Picks  Red,green,blue (0 to 255)
+        1     3      3  250,250,240
+        2     1      1  40,30,20
+
+    """
+}
+
+test "each long float is given with its side and its place" {
+  sheet = sheet_of(fitted_from(file_of(draft_of("1 2 2 0", "1 2", "1 1 2 1"))), max_float: 2)
+  expect sheet.cut_text("LONG FLOATS IN THE REPEAT\n").1 == """
+    End 1 floats over 3 picks, from 4 to 2 of the next repeat.
+    End 2 floats under 3 picks, from 4 to 2 of the next repeat.
+    End 3 floats under 3 picks, from 4 to 2 of the next repeat.
+    End 4 lies under every pick, and is never tied down.
+    Pick 1 floats over 3 ends, from 2 to 4.
+    Pick 2 floats over 3 ends, from 2 to 4.
+    Pick 4 floats over 3 ends, from 2 to 4.
+
+    """
+}
+
+fn numbers_in(text: Str) -> List<Int> {
+  text.split_in(ascii_set(" +")).filter_map(word => word.to_int())
+}
+
+// Follows one part of the sheet as a weaver would, and returns each thread's numbers and color.
+fn follow(part: Str, label: Str) -> List<(List<Int>, Int?)> {
+  var numbers = List<List<Int>>(), colors = List<Int?>()
+  for line in part.lines() {
+    if line.strip_prefix(label) is some(cells) { numbers.append(cells.words().map(numbers_in)) }
+    if line.strip_prefix("Color") is some(cells) {
+      colors.append(cells.words().map(c => c.to_int()))
+    }
+  }
+
+  threads = List.filled_by(numbers.size, at => (numbers[at], colors[at]))
+  (instruction, ending) = part.lines()[0].cut(',')
+  times = if instruction.contains("once") { 1 } else { numbers_in(instruction).last() else 0 }
+  threads.repeat(times) + threads[..numbers_in(ending else "0")[0]].list()
+}
+
+fn part_of(sheet: Str, heading: Str, next: Str) -> Str {
+  (sheet.cut_text("\n{heading}\n").1 else "").cut_text("\n{next}\n").0
+}
+
+test "following the sheet weaves the fitted draft" (sketch: Sketch) {
+  var draft = sketch.draft()
+  if draft.ends.is_empty() or draft.picks.is_empty() { return }
+  draft.ends = draft.ends.repeat(each(1, 7)) + draft.ends[..1].list()
+  draft.picks = draft.picks.repeat(2)
+
+  fitted = fitted_from(file_of(draft)) catch _ { return }
+  sheet = sheet_of(fitted)
+  expect follow(part_of(sheet, "THREADING", "TREADLING"), "Shaft")
+    == fitted.draft.ends.map(end => (end.shafts, end.color))
+  expect follow(part_of(sheet, "TREADLING", "COLORS"), "Pedal")
+    == fitted.draft.picks.map(pick => (pick.pedals, pick.color))
+
+  ties = part_of(sheet, "TIE-UP", "THREADING").lines()
+  expect ties[0].contains("Sinks") == (draft.shed == :sinking)
+  expect Map.of(ties[1..].map(numbers_in), line => (line[0], line[1..].list()))
+    == fitted.draft.tie_up
+}
