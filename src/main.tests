@@ -44,6 +44,15 @@ test "a draft is fitted and written" with scenarios {
   })
 }
 
+test "a draft with too many pedals is treadled with two feet" with scenarios {
+  with_tool(() => {
+    write_file("two.wif", file_of(draft_of("1 2 3", "1 2 3 12 23", "1 2 3 4 5")))
+    expect run_command("two.wif out --shafts 4 --pedals 3").stdout.starts_with(
+      "Fitted from 3 shafts to 3 shafts and 3 pedals.\nSome picks take two pedals at once.\n"
+    )
+  })
+}
+
 test "long floats are a warning, and the draft is still written" with scenarios {
   with_tool(() => {
     write_file("loose.wif", file_of(draft_of("1 2 3 0", "1 23", "1 1 2 1")))
@@ -77,6 +86,12 @@ test "a draft that won't fit is explained, and nothing is written" with scenario
       1,
       "the draft won't fit: the shafts fit, but it needs 4 pedals to weave with one at a time, "
         + "and the loom has 3. Pressing two at once (--feet 2) may take fewer.",
+    )
+
+    expect run_command("in/wide.WIF out --shafts 4 --pedals 3") == refused(
+      1,
+      "the draft won't fit: the shafts fit, but it needs 4 pedals to weave with one at a time, "
+        + "and the loom has 3. No tie-up makes up for that by pressing two at once.",
     )
 
     expect read_file("out/wide-fitted.wif") is none and read_file("out/wide-threading.txt") is none

@@ -2,25 +2,32 @@
 // shafts that one pick moves, whether they rise or sink.
 import ./draft { Draft, Pick }
 import ./loom { Loom }
+import ./skeleton { find_skeleton, usual_steps }
 
 // Sorted, and without repeats.
 type Shafts = List<Int>
 
-pub data TooFewPedals { lifts: Int }
+pub type Obstacle = one_foot | no_skeleton | search_gave_up
+pub data TooFewPedals { lifts: Int, obstacle: Obstacle }
 
-// Prefers a pedal for each lift, and then the draft's own pedals, pressed two at a time.
-pub fn derive_pedals(draft: Draft, loom: Loom) -> Draft {
+// Prefers a pedal for each lift, then the draft's own pedals, pressed up to two at a time, and then
+// any others that can be.
+pub fn derive_pedals(draft: Draft, loom: Loom, search_steps: Int = usual_steps) -> Draft {
   lifts = distinct_shafts(draft, draft.picks.map(pick => pick.pedals))
   if lifts.size <= loom.pedals {
     return treadle(draft, lifts) else panic("a pedal for each lift weaves every pick")
   }
 
-  if loom.feet == 1 { fail TooFewPedals { lifts: lifts.size } }
+  if loom.feet == 1 { fail TooFewPedals { lifts: lifts.size, obstacle: :one_foot } }
 
   own = distinct_shafts(draft, draft.picks.flat_map(pick => pick.pedals.map(pedal => [pedal])))
   if own.size <= loom.pedals and treadle(draft, own) is some(treadled) { return treadled }
 
-  fail TooFewPedals { lifts: lifts.size }
+  match find_skeleton(lifts, loom.pedals, search_steps) {
+    :found(ties) => treadle(draft, ties.sorted()) else panic("a skeleton makes every lift")
+    :impossible => fail TooFewPedals { lifts: lifts.size, obstacle: :no_skeleton }
+    :gave_up => fail TooFewPedals { lifts: lifts.size, obstacle: :search_gave_up }
+  }
 }
 
 fn shafts_for(draft: Draft, pedals: [Int]) -> Shafts {

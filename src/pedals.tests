@@ -30,6 +30,19 @@ test "the draft's own pedals are pressed in pairs, but not with one foot" {
   expect derive_pedals(direct, loom_with(5, feet: 1)) fails TooFewPedals { lifts: 6, .. }
 }
 
+test "all fifteen lifts of four shafts go on six pedals" {
+  treadling = "1 2 3 4 12 13 14 23 24 34 123 124 134 234 1234"
+  draft = draft_of("1 2 3 4", "1 2 3 4", treadling)
+  fitted = derive_pedals(draft, loom_with(6))
+  expect picture(fitted) == picture(draft) and loom_with(6).can_weave(fitted)
+
+  expect derive_pedals(draft, loom_with(5)) fails TooFewPedals { lifts: 15, obstacle: :no_skeleton }
+  expect derive_pedals(draft, loom_with(6), search_steps: 1000) fails TooFewPedals {
+    lifts: 15,
+    obstacle: :search_gave_up,
+  }
+}
+
 test "whatever is accepted is the same cloth, and fits" (
   sketch: Sketch,
   pedals: Number,

@@ -81,10 +81,11 @@ pub fn explain_shafts(fewest: Rethreaded, loom: Loom) -> Text {
 }
 
 pub fn explain_pedals(shortage: TooFewPedals, loom: Loom) -> Text {
-  advice = if loom.feet == 1 {
-    "Pressing two at once (--feet 2) may take fewer."
-  } else {
-    "The draft's own pedals don't fit either."
+  advice = match shortage.obstacle {
+    :one_foot => "Pressing two at once (--feet 2) may take fewer."
+    :no_skeleton => "No tie-up makes up for that by pressing two at once."
+    :search_gave_up =>
+      "A search for a tie-up that presses two at once gave up, so there may be one."
   }
 
   "the shafts fit, but it needs {shortage.lifts} pedals to weave with one at a time, "
