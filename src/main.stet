@@ -75,12 +75,17 @@ data Output { path: Path, text: Text }
 // The old sheet goes first and the new one comes last, so that a sheet is never left beside a draft
 // that it wasn't made for, even if this is cut short.
 fn save(input: Path, folder: Path, draft: Output, sheet: Output) {
+  claim before io.remove(path, _) { io.is_same_file(input, path) returned false }
+  claim before io.save(path, _, _) { io.is_same_file(input, path) returned false }
+  claim before io.save(path, contents, _) {
+    (path.bytes == draft.path.bytes and contents == draft.text.bytes)
+      or (path.bytes == sheet.path.bytes and contents == sheet.text.bytes)
+  }
+
   io.make_folders(folder)
   _lock = io.lock("{folder}/")
-  for path in [draft.path, sheet.path] {
-    if io.is_same_file(input, path) {
-      fail Failure { trouble: :bad_input, message: "{path} is the draft that's being read" }
-    }
+  if io.is_same_file(input, draft.path) or io.is_same_file(input, sheet.path) {
+    fail Failure { trouble: :bad_input, message: "the output would overwrite {input}" }
   }
 
   io.remove(sheet.path)
@@ -89,6 +94,17 @@ fn save(input: Path, folder: Path, draft: Output, sheet: Output) {
 }
 
 fn run(options: Options) {
+  // Nothing is written unless the draft was fitted to the loom that the weaver described.
+  claim never uses files except [files.read, save]
+  claim before save(_, _, output, _) {
+    any fit(_, _) returned checked {
+      output.text == checked.file
+        and checked.loom.shafts == options.shafts
+        and checked.loom.pedals == options.pedals
+        and checked.loom.feet == options.feet
+    }
+  }
+
   input = options.draft.path()
   folder = options.folder.path()
   loom = Loom { shafts: options.shafts, pedals: options.pedals, feet: options.feet }
