@@ -30,7 +30,8 @@
 ## Fitting
 - The shed stays as the draft has it, rising or sinking.
 - An end that never moves is put on no shaft, and a pick that moves nothing has no pedal.
-- An end is left on several shafts only if the loom hasn't enough to put each end on one.
+- An end is left on several shafts only if the loom hasn't enough to put each end on one. Such a
+  threading only combines shafts, so another might need fewer shafts or pedals, or repeat sooner.
 - Each pick gets one pedal if there are enough. Otherwise the draft's own pedals are tried in pairs,
   and then a search looks for others. It stops after a fixed number of steps, and says if it did.
 - Shafts and pedals keep their old order, as far as they can.
