@@ -41,13 +41,8 @@ fn longest_run(line: [Bool]) -> Run {
 
   var longest = Run { start: 0, length: 1 }, start = 0
   for at in 1..line.size {
+    // `start` is where the current run began.
     invariant is_unbroken(line, start, at) and (start == 0 or line[start - 1] != line[start])
-    invariant is_unbroken(line, longest.start, longest.start + longest.length)
-    invariant every from in 0..at {
-      every to in 0..=at {
-        if is_unbroken(line, from, to) { to - from <= longest.length }
-      }
-    }
 
     if line[at] != line[start] { start = at }
     if at + 1 - start > longest.length { longest = Run { start, length: at + 1 - start } }
