@@ -1,6 +1,8 @@
 // Measures floats. A *float* is a loose length of thread, which passes over or under several others
 // without being tied down. A *line* says, for each crossing along one thread of the repeat, whether
 // the warp is on top.
+part proofs/floats
+
 import ./draft { Draft }
 
 // Crossings in a row that are all alike.
@@ -24,13 +26,33 @@ spec fn is_longest_run(line: [Bool], run: Run) -> Bool {
 }
 
 // A float that has an end is shorter than the repeat, so it lies within two repeats side by side.
-spec fn is_longest_float(line: [Bool], float: Float) -> Bool {
+pub spec fn is_longest_float(line: [Bool], float: Float) -> Bool {
   match float.run {
     none => every crossing in line { crossing == float.is_warp_on_top }
     some(run) => line.has(true)
       and line.has(false)
       and is_longest_run(line + line, run)
       and (line + line)[run.start] == float.is_warp_on_top
+  }
+}
+
+// The thread stays on one side from `from` up to `to`, when its line is woven over and over.
+spec fn is_loose(line: [Bool], from: Int, to: Int) -> Bool {
+  line.size > 0
+    and 0 <= from < to
+    and every at in from..to { line[at % line.size] == line[from % line.size] }
+}
+
+pub spec fn Float.is_at_least(self, length: Int) -> Bool {
+  if @run is some(run) { run.length >= length } else { true }
+}
+
+// The harm to rule out: some loose length along this whole thread is longer than its float says.
+pub spec fn Float.covers(self, thread: [Bool]) -> Bool {
+  every from in 0..thread.size {
+    every to in 0..=thread.size {
+      if is_unbroken(thread, from, to) { @is_at_least(to - from) }
+    }
   }
 }
 
@@ -55,6 +77,15 @@ fn longest_float(line: [Bool]) -> Float {
   require line.size > 0
   claim is_longest_float(line, result)
 
+  // However many edges of the repeat a loose length runs over, it's no longer than this.
+  claim every from: Int {
+    every to: Int {
+      if is_loose(line, from, to) { result.is_at_least(to - from) }
+    }
+  } by {
+    no_loose_length_is_longer(line, result, from, to)
+  }
+
   if not line.has(not line[0]) { return Float { is_warp_on_top: line[0], run: none } }
 
   twice = line.list() + line.list()
@@ -78,5 +109,7 @@ pub fn measure_floats(tile: Draft) -> Floats {
 }
 
 pub fn Float.is_over(self, limit: Int) -> Bool {
+  claim result == @is_at_least(limit + 1)
+
   if @run is some(run) { run.length > limit } else { true }
 }

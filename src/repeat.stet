@@ -38,6 +38,8 @@ pub fn one_repeat(draft: Draft) -> Draft {
   claim identical(result, Draft { ..draft, ends: result.ends, picks: result.picks })
   claim every x, end in draft.ends { end == result.ends[x % result.ends.size] }
   claim every y, pick in draft.picks { pick == result.picks[y % result.picks.size] }
+  claim result.ends == draft.ends[..repeat_length(draft.ends)]
+  claim result.picks == draft.picks[..repeat_length(draft.picks)]
 
   Draft {
     ..draft,

@@ -2,7 +2,7 @@
 import unicode
 import ./draft { Draft }
 import ./fitting { Fitted }
-import ./floats { Float, Floats, measure_floats }
+import ./floats { Float, Floats, covers_the_whole_thread, measure_floats }
 import ./loom { Loom }
 import ./pedals { TooFewPedals }
 import ./repeat { one_repeat }
@@ -12,6 +12,31 @@ import ./shafts { Group, Rethreaded }
 pub data Findings { tile: Draft, floats: Floats, max_float: Int }
 
 pub fn examine(draft: Draft, max_float: Int) -> Findings {
+  claim result.max_float == max_float
+  claim identical(result.tile, one_repeat(draft))
+  claim result.floats == measure_floats(result.tile)
+
+  // The floats are measured on the repeat, but they hold for every thread of the whole cloth.
+  claim every x, end in draft.ends {
+    result.floats.ends[x % result.tile.ends.size].covers(draft.column(end))
+  } by {
+    covers_the_whole_thread(
+      result.tile.column(end),
+      result.floats.ends[x % result.tile.ends.size],
+      draft.column(end),
+    )
+  }
+
+  claim every y, pick in draft.picks {
+    result.floats.picks[y % result.tile.picks.size].covers(draft.row(pick))
+  } by {
+    covers_the_whole_thread(
+      result.tile.row(pick),
+      result.floats.picks[y % result.tile.picks.size],
+      draft.row(pick),
+    )
+  }
+
   tile = one_repeat(draft)
   Findings { tile, floats: measure_floats(tile), max_float }
 }
