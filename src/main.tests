@@ -71,6 +71,18 @@ test "long floats are a warning, and the draft is still written" with scenarios 
   })
 }
 
+test "unless the weaver says otherwise, a float may pass 7 threads and no more" with scenarios {
+  with_tool(() => {
+    write_file("7.wif", file_of(draft_of("1 2", "1 2", "1 1 1 1 1 1 1 2")))
+    write_file("8.wif", file_of(draft_of("1 2", "1 2", "1 1 1 1 1 1 1 1 2")))
+    expect run_command("7.wif out --shafts 2 --pedals 2").stdout
+      .contains("The longest warp float is 7.\nThe longest weft float is 1.\nWrote")
+    expect run_command("8.wif out --shafts 2 --pedals 2").stdout.contains(
+      "The longest warp float is 8.\nWarning: 2 ends in each repeat float further than 7.\n"
+    )
+  })
+}
+
 test "a draft that won't fit is explained, and nothing is written" with scenarios {
   with_tool(() => {
     expect run_command("in/wide.WIF out --shafts 3 --pedals 6") == refused(1, """

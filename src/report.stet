@@ -50,6 +50,13 @@ fn size_of(draft: Draft) -> Text {
 }
 
 pub fn summary(fitted: Fitted, findings: Findings) -> Text {
+  claim result.ends_with(
+    longest_float_line("warp", findings.floats.ends)
+      + float_warning("end", findings.floats.ends, findings.max_float)
+      + longest_float_line("weft", findings.floats.picks)
+      + float_warning("pick", findings.floats.picks, findings.max_float)
+  )
+
   draft = fitted.draft
   var text =
     "Fitted from {fitted.original.shaft_count.with_noun("shaft", "shafts")} to {needs(draft)}.\n"
@@ -62,25 +69,43 @@ pub fn summary(fitted: Fitted, findings: Findings) -> Text {
   }
 
   text.add("The cloth is {size_of(draft)}, and its repeat is {size_of(findings.tile)}.\n")
-  text.add(float_summary("warp", "end", findings.floats.ends, findings.max_float))
-  text.add(float_summary("weft", "pick", findings.floats.picks, findings.max_float))
+  text.add(longest_float_line("warp", findings.floats.ends))
+  text.add(float_warning("end", findings.floats.ends, findings.max_float))
+  text.add(longest_float_line("weft", findings.floats.picks))
+  text.add(float_warning("pick", findings.floats.picks, findings.max_float))
   text
 }
 
-fn float_summary(side: Str, thread: Str, floats: [Float], max_float: Int) -> Text {
-  var text = ""
-  lengths = floats.filter_map(float => float.run?.length)
-  if lengths.max() is some(longest) { text.add("The longest {side} float is {longest}.\n") }
-
-  overlong = floats.count(float => float.is_over(max_float))
-  if overlong > 0 {
-    threads = overlong.with_noun("{thread} in each repeat floats", "{thread}s in each repeat float")
-    endless = floats.size - lengths.size
-    untied = if endless > 0 { ", including {endless} never tied down" } else { "" }
-    text.add("Warning: {threads} further than {max_float}{untied}.\n")
+// A thread that's never tied down has no length, and is left to the warning.
+fn longest_float_line(side: Str, floats: [Float]) -> Text {
+  claim result.is_empty() == every float in floats { float.run is none }
+  claim result.is_empty() or any longest in floats {
+    longest.run is some(run)
+      and result == "The longest {side} float is {run.length}.\n"
+      and every float in floats { float.run is none or not float.is_at_least(run.length + 1) }
   }
 
-  text
+  longest = floats.filter_map(float => float.run?.length).max() else return ""
+  "The longest {side} float is {longest}.\n"
+}
+
+fn float_warning(thread: Str, floats: [Float], max_float: Int) -> Text {
+  claim result.is_empty() == every float in floats { not float.is_at_least(max_float + 1) }
+  claim result.is_empty()
+    or result.starts_with(
+      "Warning: {floats.count(float => float.is_over(max_float)).with_commas()} {thread}"
+    )
+  claim if floats.any(float => float.run is none) {
+    result.ends_with(" {floats.count(float => float.run is none)} never tied down.\n")
+  }
+
+  overlong = floats.count(float => float.is_over(max_float))
+  if overlong == 0 { return "" }
+
+  threads = overlong.with_noun("{thread} in each repeat floats", "{thread}s in each repeat float")
+  endless = floats.count(float => float.run is none)
+  untied = if endless > 0 { ", including {endless} never tied down" } else { "" }
+  "Warning: {threads} further than {max_float}{untied}.\n"
 }
 
 // Lists each shaft with its count of heddles and the old shafts that it replaces.

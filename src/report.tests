@@ -1,0 +1,37 @@
+import ./fitting { fit }
+import ./samples { draft_of, file_of }
+import ./wif { read_wif }
+
+fn fitted_to(shafts: Int, draft: Draft) -> Fitted {
+  fit(read_wif(file_of(draft)), Loom { shafts, pedals: 6 })
+}
+
+fn summary_of(fitted: Fitted, max_float: Int = 7) -> Text {
+  summary(fitted, examine(fitted.draft, max_float))
+}
+
+test "the longest float is given, though it's on neither the first thread nor the last" {
+  // End 2 lies under picks 4, 5, 1 and 2, over the repeat's edge. Pick 3 lies under ends 1 to 3.
+  fitted = fitted_to(4, draft_of("1 2 3 4", "13 4 123 14 3", "1 2 3 4 5"))
+  expect summary_of(fitted, max_float: 3) == """
+    Fitted from 4 shafts to 4 shafts and 5 pedals.
+    The cloth is 4 ends by 5 picks, and its repeat is 4 ends by 5 picks.
+    The longest warp float is 4.
+    Warning: 1 end in each repeat floats further than 3.
+    The longest weft float is 3.
+
+    """
+
+  expect summary_of(fitted_to(4, draft_of("1 2 3 4", "13 123 24", "1 2 3")))
+    .ends_with("The longest weft float is 3.\n")
+}
+
+test "where no thread is tied down, there's a warning and no length" {
+  expect summary_of(fitted_to(1, draft_of("1 0", "1", "1 1"))) == """
+    Fitted from 1 shaft to 1 shaft and 1 pedal.
+    The cloth is 2 ends by 2 picks, and its repeat is 2 ends by 1 pick.
+    Warning: 2 ends in each repeat float further than 7, including 2 never tied down.
+    The longest weft float is 1.
+
+    """
+}
