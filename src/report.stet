@@ -1,6 +1,6 @@
 // Tells the weaver how a fit came out, or why there isn't one.
 import unicode
-import ./draft { Draft }
+import ./draft { Draft, End }
 import ./fitting { Fitted }
 import ./floats { Float, Floats, covers_the_whole_thread, measure_floats }
 import ./loom { Loom }
@@ -108,13 +108,24 @@ fn float_warning(thread: Str, floats: [Float], max_float: Int) -> Text {
   "Warning: {threads} further than {max_float}{untied}.\n"
 }
 
-// Lists each shaft with its count of heddles and the old shafts that it replaces.
-pub fn shaft_table(draft: Draft, sources: [List<Group>]) -> Text {
-  var heddles = List.filled(sources.size, 0)
-  for end in draft.ends {
+// An end that's on several shafts takes a heddle on each of them.
+fn count_heddles(ends: [End], shaft_count: Size) -> List<Int> {
+  claim result.size == shaft_count
+  claim every at, heddles in result {
+    heddles == ends.sum(end => end.shafts.count(shaft => shaft == at + 1))
+  }
+
+  var heddles = List.filled(shaft_count, 0)
+  for end in ends {
     for shaft in end.shafts { heddles[shaft - 1] += 1 }
   }
 
+  heddles
+}
+
+// Lists each shaft with its count of heddles and the old shafts that it replaces.
+pub fn shaft_table(draft: Draft, sources: [List<Group>]) -> Text {
+  heddles = count_heddles(draft.ends, sources.size)
   var rows: List<List<Text>> = [["Shaft", "Heddles", "Old shafts"]]
   for at, source in sources {
     old_shafts = source.map(group => group.map(shaft => "{shaft}").join("+")).join(", ")

@@ -1,5 +1,5 @@
 import ./fitting { fit }
-import ./samples { draft_of, file_of }
+import ./samples { Number, Sketch, draft_of, file_of }
 import ./wif { read_wif }
 
 fn fitted_to(shafts: Int, draft: Draft) -> Fitted {
@@ -34,4 +34,53 @@ test "where no thread is tied down, there's a warning and no length" {
     The longest weft float is 1.
 
     """
+}
+
+test "an end on two shafts takes a long-eyed heddle on each" {
+  doubled = draft_of("1 2 12 12 2", "1 2", "1 2")
+  tight = fitted_to(2, doubled)
+  expect summary_of(tight).lines()[1]
+    == "Some ends are on more than one shaft, so they need long-eyed heddles."
+  expect shaft_table(tight.draft, tight.sources) == """
+    Shaft  Heddles  Old shafts
+        1        3  1
+        2        4  2
+
+    """
+
+  roomy = fitted_to(3, doubled)
+  expect not summary_of(roomy).contains("long-eyed")
+  expect shaft_table(roomy.draft, roomy.sources) == """
+    Shaft  Heddles  Old shafts
+        1        1  1
+        2        2  1+2
+        3        2  2
+
+    """
+}
+
+test "the summary and the table of shafts are true of any fit" (
+  sketch: Sketch,
+  shafts: Number,
+  pedals: Number,
+) {
+  sent = sketch.draft()
+  fitted = fit(read_wif(file_of(sent)), Loom { shafts, pedals }) catch _ { return }
+  draft = fitted.draft
+  text = summary_of(fitted)
+  expect text.contains("long-eyed") == draft.ends.any(end => end.shafts.size >= 2)
+  expect text.contains("two pedals") == draft.picks.any(pick => pick.pedals.size == 2)
+
+  rows = shaft_table(draft, fitted.sources).lines()[1..].map(line => line.words().list())
+  expect rows.size == draft.shaft_count
+  for at, row in rows {
+    shaft = at + 1
+    expect row[0] == "{shaft}" and row[1] == "{draft.ends.count(end => end.shafts.has(shaft))}"
+
+    // Each of its old shafts, or groups of them, moved in just the picks that it does.
+    for group in row[2..] {
+      old_shafts = group.trim_suffix(",").split('+').filter_map(number => number.to_int())
+      expect sent.column(End { shafts: old_shafts }) == draft.column(End { shafts: [shaft] })
+    }
+  }
 }
