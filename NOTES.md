@@ -23,8 +23,10 @@
 - With no `Rising Shed`, the shed rises. With no `Threads`, they run to the last that's listed.
 - An end on several shafts moves with any of them, and one on no shaft never moves.
 - A shaft, pedal, end or pick beyond the file's own count is refused, and so is a count of threads
-  that's larger than the file's size in bytes. Colors for threads beyond the count are ignored.
-- A file with both a treadling and a liftplan is refused if they weave different cloth.
+  that's larger than the file's size in bytes. Beyond the count, a thread's color is ignored, and so
+  is a line whose value is empty or 0.
+- A file with both a treadling and a liftplan is refused if they weave different cloth. One that has
+  no lines counts as missing, but one whose lines all move nothing doesn't.
 - Colors are told apart by their numbers, and needn't be in the color table.
 
 ## Fitting

@@ -103,8 +103,8 @@ fn with_treadling(threaded: Draft, sections: Sections, shafts: Count, picks: Cou
 
 // A liftplan lists the shafts of each pick, which is like giving each pick a pedal of its own.
 fn with_liftplan(threaded: Draft, sections: Sections, shafts: Count, picks: Count) -> Draft? {
+  if sections.numbered("LIFTPLAN").is_empty() { return none }
   tie_up = sections.lists("LIFTPLAN", picks, shafts)
-  if tie_up.is_empty() { return none }
   var draft = Draft { ..threaded, pedal_count: picks.size, tie_up }
   for y in 0..picks.size { draft.picks[y].pedals = [y + 1] }
   draft

@@ -1,4 +1,4 @@
-import ./samples { picture, twill, twill_file }
+import ./samples { Sketch, picture, twill, twill_file }
 
 const twill_picture = "||-- -||- --|| |--|"
 const twill_liftplan = "[LIFTPLAN]\n1=1,2\n2=2,3\n3=3,4\n4=4,1\n"
@@ -51,6 +51,18 @@ test "a liftplan may stand in for the treadling, or agree with it" {
   expect picture(read_wif(lifted).draft) == twill_picture
   expect changed("[TIEUP]", twill_liftplan + "[TIEUP]").tie_up == twill().tie_up
   expect picture(changed("[TIEUP]", "[LIFTPLAN]\n[TIEUP]")) == twill_picture
+}
+
+test "a liftplan that lifts nothing is still a liftplan" {
+  idle = "[LIFTPLAN]\n1={each("0", "")}\n"
+  expect picture(read_wif(twill_file.cut_text("[TIEUP]").0 + idle).draft) == "---- ---- ---- ----"
+  expect refusal("[TIEUP]", idle + "[TIEUP]") == "[TREADLING] and [LIFTPLAN] weave different cloth"
+}
+
+test "past the last thread, a color or a line that names nothing is ignored" {
+  whole = read_wif(twill_file).draft
+  expect changed("[WARP COLORS]", "[WARP COLORS]\n5=2") == whole
+  expect changed("[THREADING]", "[THREADING]\n5=0") == whole
 }
 
 test "a section that the contents switch off is ignored" {
@@ -148,4 +160,90 @@ test "the title, notes, colors, symbols, spacing and thickness are all kept, and
 test "a section that the contents switch off stays out of the new draft" {
   source = read_wif(twill_file.replace("THREADING=yes", "NOTES=no") + "[NOTES]\n1=Stale\n")
   expect not write_wif(source.draft, source.sections).contains("NOTES")
+}
+
+// The read-back check reads both drafts with the same code, so it can't see a slip in reading. Here
+// a draft is made first, and written in the many ways that other programs might write it.
+type Layout = treadling | liftplan | both
+type Blank = left_out | empty | zero
+type Coloring = all_listed | by_default | partly_uncolored
+
+data Dialect {
+  layout: Layout,
+  blank: Blank,  // how a line with no shafts or pedals is written
+  coloring: Coloring,
+  is_backward: Bool,
+  is_lower_case: Bool,
+  has_comments: Bool,
+}
+
+fn Dialect.section(self, name: Str, lists: [List<Int>]) -> Text {
+  var lines = List<Text>()
+  for at, list in lists {
+    // A section with no lines at all would count as missing.
+    if list.is_empty() and @blank == :left_out and at > 0 { continue }
+    numbers = if @is_backward { list.reversed() } else { list }
+    value = if list.is_empty() and @blank == :zero {
+      "0"
+    } else {
+      numbers.map(n => "{n}").join(",")
+    }
+
+    lines.push("{at + 1}={value}{if @has_comments { " ; 5,6" } else { "" }}\n")
+  }
+
+  if @is_backward { lines.reverse() }
+  "[{name}]\n{lines.join("")}"
+}
+
+fn Dialect.side(self, side: Str, colors: [Int?], usual: Int) -> Text {
+  has_default = @coloring == :by_default
+  var text = "[{side}]\nThreads={colors.size}\n"
+  if has_default { text.add("Color={usual}\n") }
+  text.add("[{side} COLORS]\n")
+  for at, color in colors {
+    if color is some(number) and not (has_default and number == usual) {
+      text.add("{at + 1}={number}\n")
+    } else if @blank == :empty {
+      text.add("{at + 1}=\n")
+    }
+  }
+
+  text
+}
+
+fn Dialect.file_of(self, draft: Draft) -> Text {
+  var text = "[WIF]\n[WEAVING]\nShafts={draft.shaft_count}\nTreadles={draft.pedal_count}\n"
+  if draft.shed == :sinking { text.add("Rising Shed=no\n") }
+  text.add(@side("WARP", draft.ends.map(end => end.color), usual: 1))
+  text.add(@side("WEFT", draft.picks.map(pick => pick.color), usual: 2))
+  text.add(@section("THREADING", draft.ends.map(end => end.shafts)))
+  if @layout != :liftplan {
+    text.add(@section("TIEUP", draft.ties()))
+    text.add(@section("TREADLING", draft.picks.map(pick => pick.pedals)))
+  }
+
+  if @layout != :treadling {
+    text.add(
+      @section("LIFTPLAN", draft.picks.map(pick => draft.shafts_moved_by(pick.pedals).keys()))
+    )
+  }
+
+  if @is_lower_case { text.lower_ascii() } else { text }
+}
+
+test "a draft is read as it was meant, however it's written" (sketch: Sketch, dialect: Dialect) {
+  var meant = sketch.draft()
+  if meant.ends.is_empty() or meant.picks.is_empty() { return }
+  if dialect.coloring == :partly_uncolored {
+    meant.ends[0].color = none
+    meant.picks[0].color = none
+  }
+
+  draft = read_wif(dialect.file_of(meant)).draft
+  expect draft.weaves_same_cloth_as(meant)
+  expect draft.ends == meant.ends and draft.shed == meant.shed
+  if dialect.layout != :liftplan {
+    expect draft.picks == meant.picks and draft.ties() == meant.ties()
+  }
 }
