@@ -93,15 +93,44 @@ fn save(input: Path, folder: Path, draft: Output, sheet: Output) {
   io.save(sheet.path, sheet.text)
 }
 
+// This is a checked fit of the file that the weaver named, to the loom that they described.
+spec fn is_asked_for(fitted: Fitted, options: Options) -> Bool {
+  fitted.loom.shafts == options.shafts
+    and fitted.loom.pedals == options.pedals
+    and fitted.loom.feet == options.feet
+    and any io.read(path, _) returned contents {
+      path == options.draft.path() and any read_wif(file) returned source {
+        file == contents and identical(source.draft, fitted.original)
+      }
+    }
+}
+
+spec fn is_sheet_for(fitted: Fitted, max_float: Int, text: Str) -> Bool {
+  any threading_sheet(_, shown, findings) returned sheet {
+    sheet == text
+      and identical(shown, fitted)
+      and identical(findings, report.examine(fitted.draft, max_float))
+  }
+}
+
 fn run(options: Options) {
-  // Nothing is written unless the draft was fitted to the loom that the weaver described.
   claim never uses files except [files.read, save]
-  claim before save(_, _, output, _) {
-    any fit(_, _) returned checked {
-      output.text == checked.file
-        and checked.loom.shafts == options.shafts
-        and checked.loom.pedals == options.pedals
-        and checked.loom.feet == options.feet
+
+  // There's only one fit, so the draft, the sheet and the summary are all about the same one.
+  claim fit.calls.size <= 1
+  claim before save(input, _, draft, sheet) {
+    input == options.draft.path() and any fit(_, _) returned fitted {
+      is_asked_for(fitted, options)
+        and draft.text == fitted.file
+        and is_sheet_for(fitted, options.max_float, sheet.text)
+    }
+  }
+
+  // The weaver is told of the floats on every run that succeeds, once both files are saved.
+  claim if succeeds { Console.print called }
+  claim before Console.print(text) {
+    save returned _ and any fit(_, _) returned fitted {
+      text.starts_with(report.summary(fitted, report.examine(fitted.draft, options.max_float)))
     }
   }
 
@@ -127,6 +156,11 @@ fn run(options: Options) {
 }
 
 fn main() -> u8 {
+  claim never uses files except [files.read, run]
+  claim before run(options) {
+    any cli.read<Options>(_, _, _, _, _) returned given { identical(given, options) }
+  }
+
   options = cli.read<Options>("loomfit") catch e { return cli.report(e) }
   run(options) catch failure {
     io.print_error("loomfit: {failure.message}")
