@@ -75,11 +75,25 @@ data Output { path: Path, text: Text }
 // The old sheet goes first and the new one comes last, so that a sheet is never left beside a draft
 // that it wasn't made for, even if this is cut short.
 fn save(input: Path, folder: Path, draft: Output, sheet: Output) {
+  claim never uses files except [files.read, io.make_folders, io.lock, io.remove, io.save]
   claim before io.remove(path, _) { io.is_same_file(input, path) returned false }
   claim before io.save(path, _, _) { io.is_same_file(input, path) returned false }
   claim before io.save(path, contents, _) {
     (path.bytes == draft.path.bytes and contents == draft.text.bytes)
       or (path.bytes == sheet.path.bytes and contents == sheet.text.bytes)
+  }
+
+  // The old sheet is gone before anything is saved, and the new one is saved only after its draft.
+  claim before io.remove(path, _) { path == sheet.path and io.lock returned _ }
+  claim before io.save(path, contents, _) {
+    io.remove returned _
+      and ((path == draft.path and contents == draft.text.bytes)
+        or io.save(draft.path, draft.text.bytes) returned _)
+  }
+
+  claim if succeeds {
+    io.save(draft.path, draft.text.bytes) returned _
+      and io.save(sheet.path, sheet.text.bytes) returned _
   }
 
   io.make_folders(folder)

@@ -130,6 +130,18 @@ fn outputs() -> (Text?, Text?) {
   (read_file("out/wide-fitted.wif"), read_file("out/wide-threading.txt"))
 }
 
+test "a refused draft leaves an earlier run's files as they were" with scenarios {
+  with_tool(() => {
+    expect run_command(fit_wide).exit_code == 0
+    earlier = outputs()
+    expect run_command("other/wide.wif out --shafts 3 --pedals 6").exit_code == 1
+    write_file("other/wide.wif", "[WIF]\n")
+    expect run_command(fit_other)
+      == refused(2, "other/wide.wif can't be read as a draft: there's no [THREADING] section")
+    expect outputs() == earlier
+  })
+}
+
 test "two runs at once act as if one ran after the other" with scenarios {
   with_tool(() => check_concurrent(fit_wide, fit_other))
 }

@@ -32,3 +32,11 @@ cp 'plain weave.wif' out/sent-fitted.wif
 ln -s out/sent-fitted.wif sent.wif
 expect_exit 2 sent.wif out --shafts 2 --pedals 2
 cmp 'plain weave.wif' out/sent-fitted.wif
+
+# Nor is it removed for being where the sheet would go.
+mv out/sent-fitted.wif out/sent-threading.txt
+ln -sf out/sent-threading.txt sent.wif
+expect_exit 2 sent.wif out --shafts 2 --pedals 2
+grep -qx 'loomfit: the output would overwrite sent.wif' stderr
+cmp 'plain weave.wif' out/sent-threading.txt
+test ! -e out/sent-fitted.wif
