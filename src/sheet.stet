@@ -9,6 +9,9 @@ import ./report { Findings }
 const threads_per_line = 12  // Weavers thread in fours, and this many fit across a page.
 
 pub fn threading_sheet(title: Str, fitted: Fitted, findings: Findings) -> Text {
+  claim result.contains(report.summary(fitted, findings))
+  claim result.ends_with(long_floats(findings))
+
   draft = fitted.draft
   tile = findings.tile
   ends = tile.ends.map(end => Step { numbers: end.shafts, color: end.color })
@@ -106,19 +109,48 @@ fn colors(draft: Draft) -> Text {
 }
 
 fn long_floats(findings: Findings) -> Text {
+  claim every x, float in findings.floats.ends {
+    if float.is_over(findings.max_float) {
+      result.contains(end_line(x, float, findings.floats.picks.size))
+    }
+  }
+
+  claim every y, float in findings.floats.picks {
+    if float.is_over(findings.max_float) {
+      result.contains(pick_line(y, float, findings.floats.ends.size))
+    }
+  }
+
   floats = findings.floats
   var text = ""
   for x, float in floats.ends {
-    if not float.is_over(findings.max_float) { continue }
-    text.add("End {x + 1} {describe(float, float.is_warp_on_top, "pick", floats.picks.size)}.\n")
+    if float.is_over(findings.max_float) { text.add(end_line(x, float, floats.picks.size)) }
   }
 
   for y, float in floats.picks {
-    if not float.is_over(findings.max_float) { continue }
-    text.add("Pick {y + 1} {describe(float, not float.is_warp_on_top, "end", floats.ends.size)}.\n")
+    if float.is_over(findings.max_float) { text.add(pick_line(y, float, floats.ends.size)) }
   }
 
   text
+}
+
+fn end_line(x: Int, float: Float, picks: Int) -> Text {
+  claim result.starts_with("End {x + 1} ") and states_length(result, float, "pick")
+
+  "End {x + 1} {describe(float, float.is_warp_on_top, "pick", picks)}.\n"
+}
+
+fn pick_line(y: Int, float: Float, ends: Int) -> Text {
+  claim result.starts_with("Pick {y + 1} ") and states_length(result, float, "end")
+
+  "Pick {y + 1} {describe(float, not float.is_warp_on_top, "end", ends)}.\n"
+}
+
+spec fn states_length(line: Str, float: Float, crossed: Str) -> Bool {
+  match float.run {
+    some(run) => line.contains(" {run.length} {crossed}s, from ")
+    none => line.ends_with(" never tied down.\n")
+  }
 }
 
 // `crossed` is what the other threads are called, and the repeat has `count` of them.

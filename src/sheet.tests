@@ -1,6 +1,6 @@
 import ./fitting { fit }
 import ./loom { Loom }
-import ./samples { Sketch, draft_of, file_of, twill_file }
+import ./samples { Number, Sketch, draft_of, file_of, twill_file }
 import ./wif { read_wif }
 
 fn fitted_from(file: Str) -> Fitted { fit(read_wif(file), Loom { shafts: 6, pedals: 6 }) }
@@ -108,4 +108,50 @@ test "following the sheet weaves the fitted draft" (sketch: Sketch) {
   expect ties[0].contains("Sinks") == (draft.shed == :sinking)
   expect Map.of(ties[1..].map(numbers_in), line => (line[0], line[1..].list()))
     == fitted.draft.tie_up
+}
+
+// Works out a thread's line on the sheet by walking from each crossing, round and round the repeat.
+fn walked_line(thread: Str, is_on_face: [Bool], crossed: Str, max_float: Int) -> Text {
+  size = is_on_face.size
+  var line = "", longest = max_float
+  for start in 0..size {
+    side = if is_on_face[start] { "over" } else { "under" }
+    var length = 1
+    while is_on_face[(start + length) % size] == is_on_face[start] {
+      length += 1
+      if length > size {
+        return "{thread} lies {side} every {crossed}, and is never tied down.\n"
+      }
+    }
+
+    if length <= longest { continue }
+    longest = length
+    last = (start + length - 1) % size
+    place = "from {start + 1} to {last + 1}{if last < start { " of the next repeat" } else { "" }}"
+    line = "{thread} floats {side} {length} {crossed}s, {place}.\n"
+  }
+
+  line
+}
+
+test "the sheet lists just the long floats of the cloth that was sent" (
+  sketch: Sketch,
+  max_float: Number,
+) {
+  sent = sketch.draft()
+  fitted = fitted_from(file_of(sent)) catch _ { return }
+  tile = report.examine(fitted.draft, max_float).tile
+  rows = sent.picks[..tile.picks.size].map(pick => sent.row(pick)[..tile.ends.size].list())
+
+  var expected = ""
+  for x in 0..tile.ends.size {
+    expected.add(walked_line("End {x + 1}", rows.map(row => row[x]), "pick", max_float))
+  }
+
+  for y, row in rows {
+    expected.add(walked_line("Pick {y + 1}", row.map(is_warp => not is_warp), "end", max_float))
+  }
+
+  listed = sheet_of(fitted, max_float).cut_text("\nLONG FLOATS IN THE REPEAT\n").1 else ""
+  expect listed == expected
 }
