@@ -53,6 +53,68 @@ test "a whole sheet" {
     """
 }
 
+test "a whole sheet for a long repeat, whose heddles and yarns are counted over all the cloth" {
+  threading = "{"1 2 ".repeat(6)}0 ".repeat(2) + "1"
+  var draft = draft_of(threading, "1 2", "1 2 1 2 1 2 1", :sinking)
+  for x in [0, 13, 26] { draft.ends[x].color = 5 }
+  for y in 0..7 {
+    draft.picks[y].color = if y % 2 == 0 { 3 } else { 5 }
+  }
+
+  expect sheet_of(fitted_from(file_of(draft) + "[COLOR TABLE]\n5=90,60,30\n")) == """
+    Tweed
+    Fitted from 2 shafts to 2 shafts and 2 pedals.
+    The cloth is 27 ends by 7 picks, and its repeat is 13 ends by 2 picks.
+    The longest warp float is 1.
+    Warning: 1 end in each repeat floats further than 7, including 1 never tied down.
+    The longest weft float is 2.
+
+    SHAFTS
+    Shaft  Heddles  Old shafts
+        1       13  1
+        2       12  2
+
+    TIE-UP
+    Pedal  Sinks shafts
+        1  1
+        2  2
+
+    THREADING
+    Thread these 13 ends 2 times, and then the first 1 again.
+    A dash means no shaft.
+
+    End     1  2  3  4  5  6  7  8  9  10  11  12
+    Shaft   1  2  1  2  1  2  1  2  1   2   1   2
+    Color   5  -  -  -  -  -  -  -  -   -   -   -
+
+    End    13
+    Shaft   -
+    Color   -
+
+    TREADLING
+    Weave these 2 picks 3 times, and then the first 1 again.
+
+    Pick   1  2
+    Pedal  1  2
+    Color  3  5
+
+    COLORS
+    Color  Ends  Picks  Red,green,blue
+        3     0      4  not given
+        5     3      3  90,60,30
+
+    LONG FLOATS IN THE REPEAT
+    End 13 lies over every pick, and is never tied down.
+
+    """
+}
+
+test "a title can't send commands to a terminal or a printer" {
+  fitted = fitted_from(twill_file)
+  sheet = threading_sheet("Tweed\x1b[2J", fitted, report.examine(fitted.draft, 7))
+  expect sheet.starts_with("Tweed\u{fffd}[2J\n")
+}
+
 test "each long float is given with its side and its place" {
   sheet = sheet_of(fitted_from(file_of(draft_of("1 2 2 0", "1 2", "1 1 2 1"))), max_float: 2)
   expect sheet.cut_text("LONG FLOATS IN THE REPEAT\n").1 == """
@@ -108,6 +170,23 @@ test "following the sheet weaves the fitted draft" (sketch: Sketch) {
   expect ties[0].contains("Sinks") == (draft.shed == :sinking)
   expect Map.of(ties[1..].map(numbers_in), line => (line[0], line[1..].list()))
     == fitted.draft.tie_up
+
+  // There are heddles and yarn enough for the whole cloth, and not just for its repeat.
+  heddles = part_of(sheet, "SHAFTS", "TIE-UP").lines()[1..].map(line => numbers_in(line)[1])
+  expect heddles == List.filled_by(fitted.draft.shaft_count, at => {
+    fitted.draft.ends.count(end => end.shafts.has(at + 1))
+  })
+
+  yarns = [1, 2].map(dye => {
+    [
+      dye,
+      draft.ends.count(end => end.color == dye),
+      draft.picks.count(pick => pick.color == dye),
+    ].list()
+  })
+
+  expect part_of(sheet, "COLORS", "LONG FLOATS IN THE REPEAT").lines()[1..].map(numbers_in)
+    == yarns.filter(yarn => yarn[1] + yarn[2] > 0)
 }
 
 // Works out a thread's line on the sheet by walking from each crossing, round and round the repeat.
