@@ -27,7 +27,9 @@ test "configparser's own extras are off" {
 test "UTF-8, Windows-1252 and UTF-16 are read" {
   expect tidied("\u{feff}[Clò]") == "[Clò]\n"
   expect tidied(concat(["[Cl", [0xf2], "]"])) == "[Clò]\n"
+  expect tidied(concat(["[Morag", [0x92], "s]"])) == "[Morag’s]\n"
   expect tidied([0xff, 0xfe, '[', 0, 0xf2, 0, ']', 0]) == "[ò]\n"
+  expect tidied([0xfe, 0xff, 0, '[', 0, 0xf2, 0, ']']) == "[ò]\n"
 }
 
 test "a line that isn't INI is reported by its number" {

@@ -35,6 +35,7 @@ test "all fifteen lifts of four shafts go on six pedals" {
   draft = draft_of("1 2 3 4", "1 2 3 4", treadling)
   fitted = derive_pedals(draft, loom_with(6))
   expect picture(fitted) == picture(draft) and loom_with(6).can_weave(fitted)
+  expect fitted.ties().is_sorted()
 
   expect derive_pedals(draft, loom_with(5)) fails TooFewPedals { lifts: 15, obstacle: :no_skeleton }
   expect derive_pedals(draft, loom_with(6), search_steps: 1000) fails TooFewPedals {

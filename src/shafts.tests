@@ -32,6 +32,9 @@ test "an end stays on two shafts only if the loom is short of them" {
   doubled = draft_of("1 2 12", "1 2", "1 2")
   expect threading(combine_shafts(doubled, 3).draft) == groups("1 3 2")
   expect threading(combine_shafts(doubled, 2).draft) == groups("1 2 12")
+
+  // Here two shafts for an end would save none.
+  expect threading(combine_shafts(draft_of("1 12", "1 2", "1 2"), 1).draft) == groups("1 2")
 }
 
 test "the cloth stays the same, on no more shafts than its ends have ways to move" (

@@ -40,6 +40,10 @@ test "it finds a tie-up just when trying them all does" (is_used: [Bool; 15]) {
   }
 }
 
+test "it finds a tie-up that needs every pedal and every pair of them" {
+  expect is_found([1, 2, 3], 2) and is_found([1, 2, 3, 4, 5, 6], 3)
+}
+
 test "it finds a hidden tie-up of eight shafts and ten pedals" {
   var rng = random.new(each(0..10))
   ties = List.filled_by(10, _ => rng.below(256) & rng.below(256))

@@ -44,6 +44,16 @@ test "an end that's missing or on shaft 0 is on no shaft" {
 
 test "with no count, the threads run to the last that's listed" {
   expect picture(changed("Threads=4", "")) == twill_picture
+
+  unsorted = "[WIF]\n[WEAVING]\nShafts=2\n[THREADING]\n3=2\n1=1\n[LIFTPLAN]\n3=2\n1=1\n"
+  expect picture(read_wif(unsorted).draft) == "|-- --- --|"
+}
+
+test "a file may have as many threads as it has bytes, and no more" {
+  size = twill_file.replace("Threads=4", "Threads=000").size
+  expect changed("Threads=4", "Threads={size}").ends.size == size
+  expect refusal("Threads=4", "Threads={size + 1}")
+    == "[WARP] has {size + 1} threads, far more than the file describes"
 }
 
 test "a liftplan may stand in for the treadling, or agree with it" {
@@ -113,6 +123,7 @@ test "what's written reads back the same, with its yarns and notes but nothing p
   source = read_wif(twill_file.replace("Threads=4", "Spacing=0.1") + extras)
   written = write_wif(source.draft, source.sections)
   expect read_wif(written).draft == source.draft
+  expect written.starts_with("[WIF]\nVersion=1.1\n")
   expect written.contains("[WARP]\nThreads=4\nSpacing=0.1\nColor=1\n")
   expect written.contains("Title=Twill; 100% wool\n") and written.contains("1=Waulk well\n")
   expect written.contains("\nWARP SPACING=true\n") and written.contains("[WARP SPACING]\n2=0.5\n")
