@@ -3,6 +3,7 @@ import sim
 import server/scenarios {
   CommandResult, check_concurrent, main_host, read_file, run_command, write_file,
 }
+import ./ini { Ini }
 import ./samples { draft_of, file_of, picture, twill_file }
 
 fn wide_twill() -> Text {
@@ -120,6 +121,37 @@ test "bad input exits with 2, and a failed write with 3" with scenarios {
     expect run_command("twill.wif out --shafts 4 --pedals 6 --feet 3").exit_code == 2
     expect run_command("twill.wif letter.txt --shafts 4 --pedals 6").exit_code == 3
   })
+}
+
+test "a draft that weaves nothing won't fit" with scenarios {
+  with_tool(() => {
+    write_file("idle.wif", file_of(draft_of("1 2", "3", "1")))
+    expect run_command("idle.wif out --shafts 4 --pedals 6")
+      == refused(1, "the draft won't fit: no pick moves any end, so there's no cloth to weave.")
+  })
+}
+
+test "a fit that fails its check is called a bug, and exits with 4" {
+  source = read_wif(twill_file)
+  Ini.parse.answer_next(Ini.parse(twill_file.replace("4=1,4", "4=1")))
+  expect fit_or_explain(source, Loom { shafts: 4, pedals: 6 }) fails Failure { trouble: :bug, .. }
+  expect Trouble.bug.exit_code == 4
+}
+
+test "a bad file can't send commands to the terminal" with scenarios {
+  with_tool(() => {
+    write_file("bad.wif", twill_file.replace("Shafts=4", "Shafts=\x1b[31m"))
+    expect run_command("bad.wif out --shafts 4 --pedals 6") == refused(
+      2,
+      "bad.wif can't be read as a draft: [WEAVING] Shafts should be a whole number, not '\u{fffd}[31m'",
+    )
+  })
+}
+
+test pattern_name {
+  "a.wif/tweed.WIF" => "tweed"
+  "tweed.wif.txt"   => "tweed.wif.txt"
+  "in/tweed"        => "tweed"
 }
 
 // These two have the same name, so they write the same files.
