@@ -25,7 +25,6 @@ proof fn no_loose_length_is_longer(line: [Bool], float: Float, from: Int, to: In
     length = min(to - from, line.size)
     prove every at in start..start + length { (line + line)[at] == line[start] } by {
       crossing_in_two_repeats(line, from, at - start)
-      prove line[(from + (at - start)) % line.size] == line[start]
     }
 
     prove is_unbroken(line + line, start, start + length)
@@ -33,10 +32,6 @@ proof fn no_loose_length_is_longer(line: [Bool], float: Float, from: Int, to: In
     // One that lasts for a whole repeat is never tied down.
     prove if length == line.size {
       every at in 0..line.size { line[at] == line[start] }
-    } by {
-      prove every at in 0..line.size {
-        line[at] == (line + line)[if at < start { at + line.size } else { at }]
-      }
     }
   }
 }
@@ -44,11 +39,4 @@ proof fn no_loose_length_is_longer(line: [Bool], float: Float, from: Int, to: In
 proof fn crossing_in_two_repeats(line: [Bool], from: Int, ahead: Int) {
   require 0 <= from, 0 <= ahead < line.size
   claim (line + line)[from % line.size + ahead] == line[(from + ahead) % line.size]
-
-  at = from % line.size + ahead
-  if at < line.size {
-    division_is_unique(from + ahead, line.size, from / line.size, at)
-  } else {
-    division_is_unique(from + ahead, line.size, from / line.size + 1, at - line.size)
-  }
 }
