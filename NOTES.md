@@ -48,6 +48,7 @@
 - Floats are measured on both sides of the cloth, as if the repeat went on forever each way. Each
   thread is reported once, with its longest float.
 - A thread that's never tied down is always too long. It still counts as a crossing for the others.
+  It has no length, so it's in the warning and not in "The longest warp float is ...".
 
 ## Writing
 - A run replaces the files of an earlier one with the same name. If it's cut short, it may leave a

@@ -37,18 +37,37 @@ thread on top and the same colors at every crossing, and need no more shafts, pe
 you gave. It's proved that this check accepts exactly such drafts, and that nothing is saved until
 it has passed.
 
-**Proved.**
-- The repeat, woven over and over, gives every end and pick of the fitted draft.
+**Proved.** These start from the drafts as they were read, so none of them shows that reading is right.
+- The draft that's saved is a checked fit of the file that you named, to the loom that you gave. The
+  sheet and the printed summary are made from that same fit, with your `--max-float`.
+- The repeat, woven over and over, gives every end and pick of the fitted draft, and no shorter one
+  that comes twice in full does.
 - The float that's measured for each thread of the repeat is its longest, on either side of the
-  cloth, counting those that run over the repeat's edge.
-- No file is replaced or removed until the system has said that it isn't the draft being read.
+  cloth, counting those that run over the repeat's edge. No loose length anywhere in the whole cloth
+  is longer than is measured for its thread.
+- "The longest warp float is ..." gives the longest on any end that's ever tied down, and likewise
+  for the weft. There's a warning just when some thread is over the limit or never tied down, and it
+  says how many are. Every run that succeeds prints this summary.
+- The sheet has that summary too, and a line for each of those threads, with its float's length.
+  The side and the place that the line gives are only tested.
+- Heddles are counted on every shaft that an end is on. That the sheet shows those counts, for the
+  whole cloth, is only tested.
+- No file is replaced or removed until the system has said that it isn't the draft being read. That
+  doesn't cover another program moving files at the same moment.
+- The old sheet is removed before the draft is saved, and the new sheet is saved only after it. A
+  run that succeeds has saved both. Their names are only tested.
 
 **Only tested.**
-- Reading WIF, which the check relies on for both drafts. One test weaves the output with a
-  separate reader. No files from other weaving programs have been tried.
+- Reading WIF, which the check relies on for both drafts. Generated drafts are written in many ways
+  and have to read as they were meant. A script also weaves the input and the output with a separate
+  reader. Both cover default colors, ends on several shafts or none, and several pedals at once. No
+  files from other weaving programs have been tried.
+- That the title, notes, symbols, spacing and thickness are kept.
 - That a draft which can fit does. The search for a two-footed tie-up is compared with trying every
   one, on four shafts. On looms with more than about ten pedals it may give up, and then says so.
-- The sheet and the messages, including which floats they list.
+- The sheet's tie-up, threading, treadling and colors. A test follows them as a weaver would, on
+  generated drafts, and has to get the fitted draft.
+- The other messages, the exit codes, and the defaults of two feet and a float of 7.
 - That a crash, or two runs at once, can't leave a sheet beside the wrong draft.
 
 NOTES.md has the choices that were made where SPEC.md is silent.
