@@ -183,9 +183,9 @@ data Dialect {
   layout: Layout,
   blank: Blank,  // how a line with no shafts or pedals is written
   coloring: Coloring,
-  is_backward: Bool,
-  is_lower_case: Bool,
-  has_comments: Bool,
+  is_backward: Bool = false,
+  is_lower_case: Bool = false,
+  has_comments: Bool = false,
 }
 
 fn Dialect.section(self, name: Str, lists: [List<Int>]) -> Text {
@@ -243,6 +243,26 @@ fn Dialect.file_of(self, draft: Draft) -> Text {
   if @is_lower_case { text.lower_ascii() } else { text }
 }
 
+fn expect_read_as_meant(meant: Draft, dialect: Dialect) {
+  // With nearly every line left out, a file can have more threads than bytes, which is refused.
+  file = dialect.file_of(meant)
+  for (side, threads) in [("WARP", meant.ends.size), ("WEFT", meant.picks.size)] {
+    if threads <= file.size { continue }
+    expect read_wif(file) fails BadDraft {
+      reason: "[{side}] has {threads} threads, far more than the file describes",
+    }
+
+    return
+  }
+
+  draft = read_wif(file).draft
+  expect draft.weaves_same_cloth_as(meant)
+  expect draft.ends == meant.ends and draft.shed == meant.shed
+  if dialect.layout != :liftplan {
+    expect draft.picks == meant.picks and draft.ties() == meant.ties()
+  }
+}
+
 test "a draft is read as it was meant, however it's written" (sketch: Sketch, dialect: Dialect) {
   var meant = sketch.draft()
   if meant.ends.is_empty() or meant.picks.is_empty() { return }
@@ -251,10 +271,12 @@ test "a draft is read as it was meant, however it's written" (sketch: Sketch, di
     meant.picks[0].color = none
   }
 
-  draft = read_wif(dialect.file_of(meant)).draft
-  expect draft.weaves_same_cloth_as(meant)
-  expect draft.ends == meant.ends and draft.shed == meant.shed
-  if dialect.layout != :liftplan {
-    expect draft.picks == meant.picks and draft.ties() == meant.ties()
-  }
+  expect_read_as_meant(meant, dialect)
+}
+
+test "a draft that leaves out so many lines that it has more picks than bytes is refused" {
+  meant = Draft { ..twill(), picks: List.filled(500, Pick { pedals: [] }) }
+  dialect = Dialect { layout: :treadling, blank: :left_out, coloring: :all_listed }
+  expect dialect.file_of(meant).size < 500
+  expect_read_as_meant(meant, dialect)
 }
