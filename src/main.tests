@@ -123,6 +123,18 @@ test "bad input exits with 2, and a failed write with 3" with scenarios {
   })
 }
 
+test "a draft that was cut off before its colors is refused" with scenarios {
+  with_tool(() => {
+    whole = "[CONTENTS]\nWEFT COLORS=true\n" + wide_twill()
+    write_file("cut.wif", whole.cut_text("[WEFT COLORS]").0)
+    expect run_command("cut.wif out --shafts 4 --pedals 6") == refused(
+      2,
+      "cut.wif can't be read as a draft: [CONTENTS] lists [WEFT COLORS], which isn't there, "
+        + "so the file may be cut short. If it's whole, take that line out of [CONTENTS]",
+    )
+  })
+}
+
 test "a draft that weaves nothing won't fit" with scenarios {
   with_tool(() => {
     write_file("idle.wif", file_of(draft_of("1 2", "3", "1")))
