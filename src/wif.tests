@@ -1,3 +1,4 @@
+import random
 import ./samples { Sketch, picture, twill, twill_file }
 
 const twill_picture = "||-- -||- --|| |--|"
@@ -186,6 +187,7 @@ data Dialect {
   is_backward: Bool = false,
   is_lower_case: Bool = false,
   has_comments: Bool = false,
+  order: u8? = none,  // If this is given, it shuffles the sections, and [CONTENTS] lists them.
 }
 
 fn Dialect.section(self, name: Str, lists: [List<Int>]) -> Text {
@@ -223,9 +225,20 @@ fn Dialect.side(self, side: Str, colors: [Int?], usual: Int) -> Text {
   text
 }
 
+fn shuffled_with_contents(body: Str, seed: u8) -> Text {
+  var sections = Ini.parse(body), rng = random.new(seed)
+  rng.shuffle(edit sections)
+  "[CONTENTS]\n{sections.map(section => "{section.name}=yes\n").join("")}{ini.format(sections)}"
+}
+
 fn Dialect.file_of(self, draft: Draft) -> Text {
-  var text = "[WIF]\n[WEAVING]\nShafts={draft.shaft_count}\nTreadles={draft.pedal_count}\n"
+  var text = "[WEAVING]\nShafts={draft.shaft_count}\nTreadles={draft.pedal_count}\n"
   if draft.shed == :sinking { text.add("Rising Shed=no\n") }
+  if draft.palette.range is some(range) {
+    text.add("[COLOR PALETTE]\nRange={range}\n[COLOR TABLE]\n")
+    for number, shade in draft.palette.colors { text.add("{number}={shade}\n") }
+  }
+
   text.add(@side("WARP", draft.ends.map(end => end.color), usual: 1))
   text.add(@side("WEFT", draft.picks.map(pick => pick.color), usual: 2))
   text.add(@section("THREADING", draft.ends.map(end => end.shafts)))
@@ -240,7 +253,9 @@ fn Dialect.file_of(self, draft: Draft) -> Text {
     )
   }
 
-  if @is_lower_case { text.lower_ascii() } else { text }
+  if @order is some(seed) { text = shuffled_with_contents(text, seed) }
+  file = "[WIF]\n{text}"
+  if @is_lower_case { file.lower_ascii() } else { file }
 }
 
 fn expect_read_as_meant(meant: Draft, dialect: Dialect) {
@@ -279,4 +294,23 @@ test "a draft that leaves out so many lines that it has more picks than bytes is
   dialect = Dialect { layout: :treadling, blank: :left_out, coloring: :all_listed }
   expect dialect.file_of(meant).size < 500
   expect_read_as_meant(meant, dialect)
+}
+
+// Nothing in WIF marks the end of a file, so a cut inside the last section can't be told.
+test "a file that's cut anywhere before its last section is refused" (
+  sketch: Sketch,
+  dialect: Dialect,
+  order: u8,
+  position: u16,
+) {
+  var meant = sketch.draft()
+  if meant.ends.is_empty() or meant.picks.is_empty() { return }
+  meant.palette = read_wif(twill_file).draft.palette
+  listed = Dialect { ..dialect, order }
+  expect_read_as_meant(meant, listed)
+
+  file = listed.file_of(meant)
+  last_section = file.find_last('[') else panic("a draft has sections")
+  cut = each(last_section, Int(position) % last_section)
+  expect read_wif(file[..cut]) fails _
 }
