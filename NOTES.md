@@ -20,6 +20,8 @@
 ## Reading a draft
 - A file is UTF-16 if it has that byte-order mark, or else UTF-8 if it can be, or else Windows-1252.
 - A section counts unless [CONTENTS] says false for it. A repeated section or key is refused.
+- A file is refused as cut short if [CONTENTS] lists a section that it lacks, and that section bears
+  on the crossings or the colors.
 - With no `Rising Shed`, the shed rises. With no `Threads`, they run to the last that's listed.
 - An end on several shafts moves with any of them, and one on no shaft never moves.
 - A shaft, pedal, end or pick beyond the file's own count is refused, and so is a count of threads

@@ -15,6 +15,7 @@ fn read_draft(sections: Sections, file_size: Int) -> Draft {
     if not sections.has(name) { fail BadDraft { reason: "there's no [{name}] section" } }
   }
 
+  check_nothing_is_lost(sections)
   shafts = loom_count(sections, "Shafts", "shaft")
   ends = Count { size: thread_count(sections, "WARP", ["THREADING"], file_size), noun: "end" }
   picks = Count {
@@ -49,6 +50,33 @@ fn read_draft(sections: Sections, file_size: Int) -> Draft {
   treadled
     else lifted
     else fail BadDraft { reason: "there's no [LIFTPLAN], and no [TREADLING] with a [TIEUP]" }
+}
+
+// The sections that the cloth is read from.
+const cloth_sections: List<Text> = [
+  "WEAVING",
+  "WARP",
+  "WEFT",
+  "THREADING",
+  "TIEUP",
+  "TREADLING",
+  "LIFTPLAN",
+  "COLOR PALETTE",
+  "COLOR TABLE",
+  "WARP COLORS",
+  "WEFT COLORS",
+]
+
+// Most sections are optional, so a file that's lost some may still read, as another cloth.
+fn check_nothing_is_lost(sections: Sections) {
+  for name in cloth_sections {
+    if sections.flag("CONTENTS", name) == true and not sections.has(name) {
+      fail BadDraft {
+        reason: "[CONTENTS] lists [{name}], which isn't there, so the file may be cut short. "
+          + "If it's whole, take that line out of [CONTENTS]",
+      }
+    }
+  }
 }
 
 fn loom_count(sections: Sections, key: Str, noun: Str) -> Count {

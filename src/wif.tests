@@ -80,6 +80,11 @@ test "a section that the contents switch off is ignored" {
   expect changed("THREADING=yes", "Warp Colors=no").ends.all(end => end.color == 1)
 }
 
+test "a missing section is no loss if the contents switch it off, or it isn't about the cloth" {
+  line = each("LIFTPLAN=no", "NOTES=yes", "PRIVATE Other Layout=yes")
+  expect changed("THREADING=yes", line) == read_wif(twill_file).draft
+}
+
 test "a file that doesn't describe one cloth is refused" {
   expect refusal("[WIF]", "[WAF]") == "there's no [WIF] section"
   expect refusal("THREADING=yes", "THREADING=no") == "there's no [THREADING] section"
