@@ -18,6 +18,19 @@ test "what won't fit is refused" {
   expect fit_draft(draft_of("1 2", "3", "1")) fails NothingWoven {}
 }
 
+test "picks that move the same ends by different shafts share a pedal" {
+  // The one end on shaft 3 is on shaft 2 as well, so the last two pedals weave the same.
+  draft = draft_of("1 12 2 23", "1 3 2 23", "1 2 3 4")
+  fitted = fit_draft(draft, Loom { shafts: 3, pedals: 3, feet: each(1, 2) })
+  expect fitted.draft == draft_of("1 12 2 23", "1 3 2", "1 2 3 3")
+}
+
+test "two pedals may weave a pick by other shafts than the draft moved" {
+  // Pedals tied to 2+4, 3 and 1+4 weave this, though no two of them move just shafts 1, 2 and 3.
+  draft = draft_of("23 24 1 2 34", "24 3 123 14", "1 2 3 4")
+  expect fit_draft(draft, Loom { shafts: 4, pedals: 3 }).draft.pedal_count == 3
+}
+
 test "a file that reads back as another cloth, or as too large, is refused" {
   source = read_wif(twill_file)
   (from, to) = each(("4=1,4", "4=1"), ("2=40,30,20", "2=0,0,0"), ("Shafts=4", "Shafts=5"))
