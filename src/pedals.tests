@@ -1,5 +1,6 @@
+import ./draft { End }
 import ./loom { Feet }
-import ./samples { Number, Sketch, draft_of, picture, twill }
+import ./samples { Number, Sketch, draft_of, groups, picture, twill }
 
 fn loom_with(pedals: Number, feet: Feet = 2) -> Loom { Loom { shafts: 6, pedals, feet } }
 
@@ -56,4 +57,56 @@ test "whatever is accepted is the same cloth, and fits" (
   }
 
   expect fitted.weaves_same_cloth_as(draft) and loom_with(pedals, feet).can_weave(fitted)
+}
+
+// Here the ends that a pick or a pedal moves are a number, with one bit for each.
+fn ends_moved(draft: Draft, shafts: [Int]) -> Int {
+  var bits = 0
+  for x, end in draft.ends {
+    if end.shafts.any(shaft => shafts.has(shaft)) { bits += 1 << x }
+  }
+
+  bits
+}
+
+// Tries every way to add this many of the spare ties.
+fn any_tie_up_weaves(rows: [Int], ties: List<Int>, spare: [Int], more: Int) -> Bool {
+  if rows.all(row => ties.any(a => ties.any(b => (a | b) == row))) { return true }
+  if more == 0 { return false }
+  for at, tie in spare {
+    if any_tie_up_weaves(rows, ties + [tie], spare[at + 1..], more - 1) { return true }
+  }
+
+  false
+}
+
+const sets_of_four = "1 2 3 4 12 13 14 23 24 34 123 124 134 234 1234"
+type SetOfFour = Int where 0 <= it < 15
+
+test "a draft is refused just when no tie-up weaves its cloth on that threading" (
+  threading: [SetOfFour; 5],
+  liftplan: [SetOfFour; 8],
+) {
+  sets = groups(sets_of_four)
+  draft = Draft {
+    ..draft_of("", sets_of_four, ""),
+    ends: threading.map(at => End { shafts: sets[at] }),
+    picks: liftplan.map(at => Pick { pedals: [at + 1] }),
+  }
+
+  rows = Set.of(liftplan.map(at => ends_moved(draft, sets[at]))).keys().filter(row => row != 0)
+  spare = Set.of(sets.map(shafts => ends_moved(draft, shafts))).keys()
+  loom = loom_with(each(1, 2, 3, 4, 5), each(1, 2))
+  can_fit =
+    rows.size <= loom.pedals or (loom.feet == 2 and any_tie_up_weaves(rows, [], spare, loom.pedals))
+
+  fitted = derive_pedals(draft, loom) catch e {
+    expect not can_fit and e.lifts == rows.size
+    return
+  }
+
+  expect can_fit and fitted.weaves_same_cloth_as(draft) and loom.can_weave(fitted)
+  if rows.size <= loom.pedals {
+    expect fitted.pedal_count == rows.size and fitted.picks.all(pick => pick.pedals.size <= 1)
+  }
 }
