@@ -36,6 +36,7 @@
 - An end that never moves is put on no shaft, and a pick that moves nothing has no pedal.
 - An end is left on several shafts only if the loom hasn't enough to put each end on one. Such a
   threading only combines shafts, so another might need fewer shafts or pedals, or repeat sooner.
+- Picks that move the same ends are treadled alike, even if the draft moved them by different shafts.
 - Each pick gets one pedal if there are enough. Otherwise the draft's own pedals are tried in pairs,
   and then a search looks for others. It stops after a fixed number of steps, and says if it did.
 - Shafts and pedals keep their old order, as far as they can.

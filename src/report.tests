@@ -59,16 +59,11 @@ test "an end on two shafts takes a long-eyed heddle on each" {
     """
 }
 
-test "the summary and the table of shafts are true of any fit" (
-  sketch: Sketch,
-  shafts: Number,
-  pedals: Number,
-) {
-  sent = sketch.draft()
-  fitted = fit(read_wif(file_of(sent)), Loom { shafts, pedals }) catch _ { return }
+fn expect_true_report(sent: Draft, fitted: Fitted) {
   draft = fitted.draft
   text = summary_of(fitted)
-  expect text.contains("long-eyed") == draft.ends.any(end => end.shafts.size >= 2)
+  is_long_eyed = draft.ends.any(end => end.shafts.size >= 2)
+  expect text.contains("long-eyed") == is_long_eyed
   expect text.contains("two pedals") == draft.picks.any(pick => pick.pedals.size == 2)
 
   rows = shaft_table(draft, fitted.sources).lines()[1..].map(line => line.words().list())
@@ -77,12 +72,34 @@ test "the summary and the table of shafts are true of any fit" (
     shaft = at + 1
     expect row[0] == "{shaft}" and row[1] == "{draft.ends.count(end => end.shafts.has(shaft))}"
 
-    // Each of its old shafts, or groups of them, moved in just the picks that it does.
-    for group in row[2..] {
-      old_shafts = group.trim_suffix(",").split('+').filter_map(number => number.to_int())
-      expect sent.column(End { shafts: old_shafts }) == draft.column(End { shafts: [shaft] })
+    groups = row[2..].map(group => group.trim_suffix(",").split('+').filter_map(n => n.to_int()))
+    columns = Set.of(groups.map(shafts => sent.column(End { shafts }))).keys()
+    if is_long_eyed {
+      // Its old shafts moved together, and it has just their ends. It may move in other picks than
+      // they did, where other shafts move those ends anyway.
+      expect columns.size == 1
+      expect draft.ends.map(end => end.shafts.has(shaft))
+        == sent.ends.map(end => end.shafts.any(old_shaft => groups.has([old_shaft])))
+    } else {
+      // Each of its old shafts, or groups of them, moved in just the picks that it does.
+      expect columns == [draft.column(End { shafts: [shaft] })]
     }
   }
+}
+
+test "the summary and the table of shafts are true of any fit" (
+  sketch: Sketch,
+  shafts: Number,
+  pedals: Number,
+) {
+  sent = sketch.draft()
+  fitted = fit(read_wif(file_of(sent)), Loom { shafts, pedals }) catch _ { return }
+  expect_true_report(sent, fitted)
+}
+
+test "they're true where picks that moved different shafts share a pedal" {
+  sent = draft_of("1 12 2 23", "1 3 2 23", "1 2 3 4")
+  expect_true_report(sent, fitted_to(3, sent))
 }
 
 test "a search that gave up doesn't say that there's no tie-up" {

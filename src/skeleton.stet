@@ -1,12 +1,13 @@
 // Searches for a skeleton tie-up: a few pedals that make every lift, alone or in pairs.
 //
 // The search gives each lift a press of one pedal or two. A pedal may as well be tied to every
-// shaft that its lifts share, so the presses decide the tie-up, and it works if each lift's pedals
-// still cover it. Trying every choice of presses finds a tie-up if there is one.
+// shaft that's within all of its lifts, so the presses decide the tie-up, and it works if each
+// lift's pedals still cover it. Trying every choice of presses finds a tie-up if there is one.
 import bitset { BitSet }
+import ./lifts { Lift, Shafts, Threading }
 
 pub type Outcome =
-  | found(List<List<Int>>)  // the shafts of each pedal
+  | found(List<Shafts>)  // for each pedal
   | impossible
   | gave_up
 
@@ -17,15 +18,27 @@ pub const usual_steps = 10_000_000_000
 // The two are the same for a press of one pedal.
 data Press { first: Int, second: Int }
 
-type Search { lifts: List<BitSet>, pedal_count: Int, presses: List<Press?>, steps_left: Int }
+type Search {
+  threading: Threading,
+  lifts: List<Lift>,
+  pedal_count: Int,
+  presses: List<Press?>,
+  steps_left: Int,
+}
 
 // The lifts have to differ from each other, and outnumber the pedals.
-pub fn find_skeleton(lifts: [List<Int>], pedal_count: Int, steps: Int = usual_steps) -> Outcome {
+pub fn find_skeleton(
+  threading: Threading,
+  lifts: [Lift],
+  pedal_count: Int,
+  steps: Int = usual_steps,
+) -> Outcome {
   require 0 < pedal_count < lifts.size
 
   if pedal_count * (pedal_count + 1) / 2 < lifts.size { return :impossible }
   var search = Search {
-    lifts: lifts.map(lift => BitSet.of(lift.map(shaft => Size(shaft)))),
+    threading,
+    lifts,
     pedal_count,
     presses: List.filled(lifts.size, none),
     steps_left: steps,
@@ -34,24 +47,25 @@ pub fn find_skeleton(lifts: [List<Int>], pedal_count: Int, steps: Int = usual_st
   search.complete([])
 }
 
-// `ties` has the shafts of the pedals that are in use so far.
-fn Search.complete(edit self, ties: [BitSet]) -> Outcome {
+// `ties` has the lifts of the pedals that are in use so far.
+fn Search.complete(edit self, ties: [Lift]) -> Outcome {
   @steps_left -= @lifts.size * @pedal_count * @pedal_count
   if @steps_left < 0 { return :gave_up }
 
-  needed = @needed_shafts(ties)
+  needed = @needed_ends(ties)
   for pedal, tie in ties {
     if not tie.has_all(needed[pedal]) { return :impossible }
   }
 
-  (at, choices) = @hardest_lift(ties, needed)
-    else return :found(ties.map(tie => tie.list().map(shaft => Int(shaft))))
+  (at, choices) =
+    @hardest_lift(ties, needed) else return :found(ties.map(tie => @threading.shafts_within(tie)))
 
   for press in choices {
     var narrowed = ties.list()
     for pedal in [press.first, press.second] {
       if pedal == narrowed.size { narrowed.push(@lifts[at]) }
       narrowed[pedal].retain_all(@lifts[at])
+      narrowed[pedal] = @threading.lift_of(@threading.shafts_within(narrowed[pedal]))
     }
 
     @presses[at] = press
@@ -63,8 +77,8 @@ fn Search.complete(edit self, ties: [BitSet]) -> Outcome {
   :impossible
 }
 
-// Returns the shafts that each pedal has to keep, since a partner in some press lacks them.
-fn Search.needed_shafts(self, ties: [BitSet]) -> List<BitSet> {
+// Returns the ends that each pedal has to move, since a partner in some press lacks them.
+fn Search.needed_ends(self, ties: [Lift]) -> List<Lift> {
   var needed = List.filled(ties.size, BitSet.new()), lacking = BitSet.new()
   for at, lift in @lifts {
     press = @presses[at] else continue
@@ -80,7 +94,7 @@ fn Search.needed_shafts(self, ties: [BitSet]) -> List<BitSet> {
 }
 
 // Of the lifts that have no press yet, returns the one with the fewest choices, and those choices.
-fn Search.hardest_lift(self, ties: [BitSet], needed: [BitSet]) -> (Int, List<Press>)? {
+fn Search.hardest_lift(self, ties: [Lift], needed: [Lift]) -> (Int, List<Press>)? {
   var hardest: (Int, List<Press>)? = none
   for at, lift in @lifts {
     if @presses[at] is not none { continue }
@@ -95,7 +109,7 @@ fn Search.hardest_lift(self, ties: [BitSet], needed: [BitSet]) -> (Int, List<Pre
 
 // Those that take the fewest new pedals come first. Unused pedals are all alike, so only the next
 // ones are tried.
-fn Search.choices(self, lift: BitSet, ties: [BitSet], needed: [BitSet]) -> List<Press> {
+fn Search.choices(self, lift: Lift, ties: [Lift], needed: [Lift]) -> List<Press> {
   var usable = List<Int>(), choices = List<Press>(), lacking = BitSet.new()
   for pedal in 0..ties.size {
     if lift.has_all(needed[pedal]) { usable.push(pedal) }

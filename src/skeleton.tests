@@ -1,4 +1,5 @@
 import random
+import ./samples { draft_of }
 
 // Here a set of shafts is a number, with one bit for each.
 fn shafts_in(bits: Int) -> List<Int> {
@@ -22,7 +23,8 @@ fn any_tie_up_works(lifts: [Int], ties: List<Int>, more: Int) -> Bool {
 }
 
 fn is_found(lifts: [Int], pedals: Int) -> Bool {
-  outcome = find_skeleton(lifts.map(shafts_in), pedals)
+  straight = Threading.new(draft_of("1 2 3 4 5 6 7 8", "", "").ends)
+  outcome = find_skeleton(straight, lifts.map(bits => straight.lift_of(shafts_in(bits))), pedals)
   expect outcome is not :gave_up
   :found(ties) = outcome else return false
   expect ties.size <= pedals and makes_all(ties.map(bits_of), lifts)
