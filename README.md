@@ -41,13 +41,14 @@ it has passed.
 - The draft that's saved is a checked fit of the file that you named, to the loom that you gave. The
   sheet and the printed summary are made from that same fit, with your `--max-float`.
 - The repeat, woven over and over, gives every end and pick of the fitted draft, and no shorter one
-  that comes twice in full does.
+  that comes twice in full does. That its size is printed rightly is only tested.
 - The float that's measured for each thread of the repeat is its longest, on either side of the
   cloth, counting those that run over the repeat's edge. No loose length anywhere in the whole cloth
-  is longer than is measured for its thread.
+  is longer than is measured for its thread. An end on no shaft counts as a thread here, and not as
+  a gap.
 - "The longest warp float is ..." gives the longest on any end that's ever tied down, and likewise
   for the weft. There's a warning just when some thread is over the limit or never tied down, and it
-  says how many are. Every run that succeeds prints this summary.
+  says how many in the repeat are. Every run that succeeds prints this summary.
 - The sheet has that summary too, and a line for each of those threads, with its float's length.
   The side and the place that the line gives are only tested.
 - Heddles are counted on every shaft that an end is on. That the sheet shows those counts, for the
@@ -62,9 +63,13 @@ it has passed.
   and have to read as they were meant. A script also weaves the input and the output with a separate
   reader. Both cover default colors, ends on several shafts or none, and several pedals at once. No
   files from other weaving programs have been tried.
+- That a file which was cut short is refused, if its [CONTENTS] lists a section of the cloth that was
+  lost. A cut in the last such section, or after it, can go unnoticed.
 - That the title, notes, symbols, spacing and thickness are kept.
-- That a draft which can fit does. The search for a two-footed tie-up is compared with trying every
-  one, on four shafts. On looms with more than about ten pedals it may give up, and then says so.
+- That a draft is refused only if its combined shafts are too many, or no tie-up weaves it on them.
+  Another threading, with long-eyed heddles, might still fit. Refusals for pedals are compared with
+  trying every tie-up, on four shafts. On looms with more than about ten pedals the search may give
+  up, and then says so. It's then worth trying a smaller `--pedals`.
 - The sheet's tie-up, threading, treadling and colors. A test follows them as a weaver would, on
   generated drafts, and has to get the fitted draft.
 - The other messages, the exit codes, and the defaults of two feet and a float of 7.
