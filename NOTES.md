@@ -5,6 +5,28 @@
   is still written, since it's the cloth that the designer drew.
 - **May a pick use two pedals?** The spec doesn't say. It may when one pedal for each pick won't
   fit, unless the weaver asks for one foot only.
+- **Is an end on no shaft a thread, or a gap?** It's taken for a thread that ties others down. So a
+  pick that passes 5 ends, such an end and 5 more is said to float 5. If it's an empty dent, that
+  float is 10, and rule 3 is broken. The end itself is always warned of.
+- **Should an end that never moves keep a shaft?** It's put on none, even if the loom has some to
+  spare. On a real loom it would then lie in the middle of the shed, and not below it.
+- **Should floats be measured where the whole draft meets itself too?** They're measured on the
+  shortest repeat. Pedals 1 1 1 1 2 1 1 1 1 2 1 1 1 1 repeat after 5 picks, with a float of 4. A
+  weaver who follows the WIF file twice over gets a float of 8 at the join, with no warning.
+- **Should it look for other threadings?** It only combines shafts that always move together. Ends on
+  shafts 1+2, 3, 4, 3+4 and 1+2+3, lifted a shaft at a time, are told "it needs 4 shafts", though 3
+  would do with long-eyed heddles.
+- **Should a search that gives up try again with fewer pedals?** It doesn't, so now and then a draft
+  fits with `--pedals 12` and is refused with 14. The refusal says that the search gave up.
+- **Should a file that may be cut short in its last section get a warning?** WIF has no end mark, and
+  lets lines be left out. So a cut in [WEFT COLORS] gives the later picks the usual color, silently.
+  A warning would also be given for whole files that list only some colors.
+- **How forgiving should reading be?** No other program's files have been tried. These are refused:
+  `Color=1,74,56,42`, a liftplan of zeros beside a real treadling, and free text or a repeated key in
+  a private section. These pass silently: a section that [CONTENTS] doesn't list, which then counts,
+  and a bare line in [NOTES] that starts with `[...]`, which ends the notes.
+- **May a run replace files that it didn't write?** It does. Fitting tweed.wif replaces any
+  tweed-fitted.wif in the folder, even another pattern's, or one that was edited by hand.
 
 ## Rules that must always hold
 1. The fitted draft is my cloth: read back, it has the same thread on top and the same colors at
