@@ -84,6 +84,67 @@ test "unless the weaver says otherwise, a float may pass 7 threads and no more" 
   })
 }
 
+test "an empty dent doesn't hide a long float" with scenarios {
+  with_tool(() => {
+    write_file("dent.wif", file_of(draft_of("1 2 1 2 1 0 2 1 2 1 2 3", "12 13 23", "1 2 3")))
+    expect run_command("dent.wif out --shafts 4 --pedals 6") == CommandResult {
+      stdout: """
+        Fitted from 3 shafts to 3 shafts and 3 pedals.
+        The cloth is 12 ends by 3 picks, and its repeat is 12 ends by 3 picks.
+        The longest warp float is 2.
+        Warning: 1 end in each repeat floats further than 7, including 1 never tied down.
+        The longest weft float is 11.
+        Warning: 1 pick in each repeat floats further than 7.
+        Wrote out/dent-fitted.wif and out/dent-threading.txt.
+
+        """,
+    }
+
+    expect (read_file("out/dent-threading.txt") else "").ends_with("""
+      End 6 lies under every pick, and is never tied down.
+      Pick 1 floats under 11 ends, from 1 to 11.
+
+      """)
+  })
+}
+
+test "a spacer pick doesn't hide a long float, in a sinking shed" with scenarios {
+  with_tool(() => {
+    draft = draft_of("1 2 3", "12 13 23", "2 1 3 1 2 0 2 1 3 1 2 0", :sinking)
+    write_file("spacer.wif", file_of(draft))
+    expect run_command("spacer.wif out --shafts 4 --pedals 6 --max-float 4") == CommandResult {
+      stdout: """
+        Fitted from 3 shafts to 3 shafts and 3 pedals.
+        The cloth is 3 ends by 12 picks, and its repeat is 3 ends by 6 picks.
+        The longest warp float is 5.
+        Warning: 1 end in each repeat floats further than 4.
+        The longest weft float is 2.
+        Warning: 1 pick in each repeat floats further than 4, including 1 never tied down.
+        Wrote out/spacer-fitted.wif and out/spacer-threading.txt.
+
+        """,
+    }
+  })
+}
+
+test "a pick that only a blank end would hold is never tied down" with scenarios {
+  with_tool(() => {
+    write_file("held.wif", file_of(draft_of("1 2 0 1 2", "1 2 12", "1 2 3")))
+    expect run_command("held.wif out --shafts 4 --pedals 6") == CommandResult {
+      stdout: """
+        Fitted from 2 shafts to 2 shafts and 3 pedals.
+        The cloth is 5 ends by 3 picks, and its repeat is 5 ends by 3 picks.
+        The longest warp float is 2.
+        Warning: 1 end in each repeat floats further than 7, including 1 never tied down.
+        The longest weft float is 2.
+        Warning: 1 pick in each repeat floats further than 7, including 1 never tied down.
+        Wrote out/held-fitted.wif and out/held-threading.txt.
+
+        """,
+    }
+  })
+}
+
 test "a draft that won't fit is explained, and nothing is written" with scenarios {
   with_tool(() => {
     expect run_command("in/wide.WIF out --shafts 3 --pedals 6") == refused(1, """
