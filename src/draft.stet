@@ -27,12 +27,14 @@ pub spec fn Draft.is_tied(self, pedal: Int, shaft: Int) -> Bool {
 }
 
 // What a crossing means on the loom: an end moves if a pressed pedal is tied to one of its shafts.
-pub spec fn Draft.has_warp_on_top(self, end: End, pick: Pick) -> Bool {
-  moves = any shaft in end.shafts {
+pub spec fn Draft.is_moved(self, end: End, pick: Pick) -> Bool {
+  any shaft in end.shafts {
     any pedal in pick.pedals { @is_tied(pedal, shaft) }
   }
+}
 
-  if @shed == :rising { moves } else { not moves }
+pub spec fn Draft.has_warp_on_top(self, end: End, pick: Pick) -> Bool {
+  if @shed == :rising { @is_moved(end, pick) } else { not @is_moved(end, pick) }
 }
 
 // Returns the shafts of each pedal in turn. A pedal that the tie-up leaves out has none.
@@ -73,6 +75,28 @@ pub fn Draft.column(self, end: End) -> List<Bool> {
 
 fn Draft.moves(self, pedal: Int, end: End) -> Bool {
   @tie_up.get(pedal) is some(tied) and end.shafts.any(shaft => tied.has(shaft))
+}
+
+// Returns, for each end, whether it's *blank*, as an empty dent is.
+pub fn Draft.blank_ends(self) -> List<Bool> {
+  claim result.size == @ends.size
+  claim every x, end in @ends {
+    result[x] == every pick in @picks { not @is_moved(end, pick) }
+  }
+
+  moved = @shafts_moved_by(@picks.flat_map(pick => pick.pedals))
+  @ends.map(end => not end.shafts.any(shaft => moved.has(shaft)))
+}
+
+// Returns, for each pick, whether it's blank, as a spacer is.
+pub fn Draft.blank_picks(self) -> List<Bool> {
+  claim result.size == @picks.size
+  claim every y, pick in @picks {
+    result[y] == every end in @ends { not @is_moved(end, pick) }
+  }
+
+  any_end = End { shafts: Set.of(@ends.flat_map(end => end.shafts)).keys() }
+  @picks.map(pick => not pick.pedals.any(pedal => @moves(pedal, any_end)))
 }
 
 pub spec fn is_same_cloth(a: Draft, b: Draft) -> Bool {

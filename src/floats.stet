@@ -48,10 +48,13 @@ pub spec fn Float.is_at_least(self, length: Int) -> Bool {
 }
 
 // The harm to rule out: some loose length along this whole thread is longer than its float says.
-pub spec fn Float.covers(self, thread: [Bool]) -> Bool {
-  every from in 0..thread.size {
-    every to in 0..=thread.size {
-      if is_unbroken(thread, from, to) { @is_at_least(to - from) }
+// `blanks` says which of the threads that it crosses are blank, and so may not be there at all.
+pub spec fn Float.covers(self, thread: [Bool], blanks: [Bool]) -> Bool {
+  blanks.size == thread.size and every side: Bool {
+    every from in 0..thread.size {
+      every to in 0..=thread.size {
+        if (every at in from..to { blanks[at] or thread[at] == side }) { @is_at_least(to - from) }
+      }
     }
   }
 }

@@ -18,22 +18,24 @@ pub fn examine(draft: Draft, max_float: Int) -> Findings {
 
   // The floats are measured on the repeat, but they hold for every thread of the whole cloth.
   claim every x, end in draft.ends {
-    result.floats.ends[x % result.tile.ends.size].covers(draft.column(end))
+    result.floats.ends[x % result.tile.ends.size].covers(draft.column(end), draft.blank_picks())
   } by {
     covers_the_whole_thread(
       result.tile.column(end),
       result.floats.ends[x % result.tile.ends.size],
       draft.column(end),
+      draft.blank_picks(),
     )
   }
 
   claim every y, pick in draft.picks {
-    result.floats.picks[y % result.tile.picks.size].covers(draft.row(pick))
+    result.floats.picks[y % result.tile.picks.size].covers(draft.row(pick), draft.blank_ends())
   } by {
     covers_the_whole_thread(
       result.tile.row(pick),
       result.floats.picks[y % result.tile.picks.size],
       draft.row(pick),
+      draft.blank_ends(),
     )
   }
 

@@ -189,28 +189,42 @@ test "following the sheet weaves the fitted draft" (sketch: Sketch) {
     == yarns.filter(yarn => yarn[1] + yarn[2] > 0)
 }
 
-// Works out a thread's line on the sheet by walking from each crossing, round and round the repeat.
-fn walked_line(thread: Str, is_on_face: [Bool], crossed: Str, max_float: Int) -> Text {
+// Works out a thread's line on the sheet by walking from each thread that ties it down to the next,
+// round the repeat.
+fn walked_line(
+  thread: Str,
+  is_on_face: [Bool],
+  blanks: [Bool],
+  crossed: Str,
+  max_float: Int,
+) -> Text {
   size = is_on_face.size
   var line = "", longest = max_float
   for start in 0..size {
-    side = if is_on_face[start] { "over" } else { "under" }
-    var length = 1
-    while is_on_face[(start + length) % size] == is_on_face[start] {
+    tie = (start + size - 1) % size
+    if blanks[tie] { continue }
+    var length = 0
+    while blanks[(start + length) % size]
+        or is_on_face[(start + length) % size] != is_on_face[tie] {
       length += 1
-      if length > size {
-        return "{thread} lies {side} every {crossed}, and is never tied down.\n"
-      }
     }
 
     if length <= longest { continue }
     longest = length
     last = (start + length - 1) % size
     place = "from {start + 1} to {last + 1}{if last < start { " of the next repeat" } else { "" }}"
-    line = "{thread} floats {side} {length} {crossed}s, {place}.\n"
+    line = "{thread} floats {if is_on_face[tie] { "under" } else { "over" }} {length} {crossed}s, {place}.\n"
   }
 
-  line
+  var sides = Set<Text>()
+  for at in 0..size {
+    if not blanks[at] {
+      sides.add(if is_on_face[at] { "over" } else { "under" })
+    }
+  }
+
+  [side] = sides.keys() else return line
+  "{thread} lies {side} every {crossed}, and is never tied down.\n"
 }
 
 test "the sheet lists just the long floats of the cloth that was sent" (
@@ -221,14 +235,22 @@ test "the sheet lists just the long floats of the cloth that was sent" (
   fitted = fitted_from(file_of(sent)) catch _ { return }
   tile = report.examine(fitted.draft, max_float).tile
   rows = sent.picks[..tile.picks.size].map(pick => sent.row(pick)[..tile.ends.size].list())
+  columns = List.filled_by(tile.ends.size, x => rows.map(row => row[x]))
+
+  // An end that isn't moved stays below a rising shed, and above a sinking one.
+  when_moved = sent.shed == :rising
+  blank_picks = rows.map(row => not row.has(when_moved))
+  blank_ends = columns.map(column => not column.has(when_moved))
 
   var expected = ""
-  for x in 0..tile.ends.size {
-    expected.add(walked_line("End {x + 1}", rows.map(row => row[x]), "pick", max_float))
+  for x, column in columns {
+    expected.add(walked_line("End {x + 1}", column, blank_picks, "pick", max_float))
   }
 
   for y, row in rows {
-    expected.add(walked_line("Pick {y + 1}", row.map(is_warp => not is_warp), "end", max_float))
+    expected.add(
+      walked_line("Pick {y + 1}", row.map(is_warp => not is_warp), blank_ends, "end", max_float)
+    )
   }
 
   listed = sheet_of(fitted, max_float).cut_text("\nLONG FLOATS IN THE REPEAT\n").1 else ""

@@ -1,10 +1,10 @@
 part of floats
 
 // `thread` is `line` woven over and over, and perhaps cut short.
-pub proof fn covers_the_whole_thread(line: [Bool], float: Float, thread: [Bool]) {
-  require line.size > 0, is_longest_float(line, float)
+pub proof fn covers_the_whole_thread(line: [Bool], float: Float, thread: [Bool], blanks: [Bool]) {
+  require line.size > 0, is_longest_float(line, float), blanks.size == thread.size
   require every at in 0..thread.size { thread[at] == line[at % line.size] }
-  claim float.covers(thread)
+  claim float.covers(thread, blanks)
 
   prove every from in 0..thread.size {
     every to in 0..=thread.size {
