@@ -5,9 +5,6 @@
   is still written, since it's the cloth that the designer drew.
 - **May a pick use two pedals?** The spec doesn't say. It may when one pedal for each pick won't
   fit, unless the weaver asks for one foot only.
-- **Is an end on no shaft a thread, or a gap?** It's taken for a thread that ties others down. So a
-  pick that passes 5 ends, such an end and 5 more is said to float 5. If it's an empty dent, that
-  float is 10, and rule 3 is broken. The end itself is always warned of.
 - **Should an end that never moves keep a shaft?** It's put on none, even if the loom has some to
   spare. On a real loom it would then lie in the middle of the shed, and not below it.
 - **Should floats be measured where the whole draft meets itself too?** They're measured on the
@@ -34,7 +31,7 @@
 2. I'm never handed a draft that needs more shafts or pedals than my loom has, or more feet than I
    have.
 3. A loose thread is never reported shorter than it is, even where it runs over the edge of the
-   repeat.
+   repeat, and whether a blank is a thread or a gap.
 4. Weaving the repeat over and over gives the whole pattern.
 5. The threading sheet tells me to weave the draft that's beside it.
 6. The draft that I was sent is never overwritten, and a draft that won't fit writes nothing.
@@ -72,8 +69,13 @@
   draft.
 - Floats are measured on both sides of the cloth, as if the repeat went on forever each way. Each
   thread is reported once, with its longest float.
-- A thread that's never tied down is always too long. It still counts as a crossing for the others.
-  It has no length, so it's in the warning and not in "The longest warp float is ...".
+- An end is blank if no pick moves it, and a pick is blank if it moves no end. A blank ties nothing
+  down, in either shed. A float runs from one thread that ties it down to the next, and every blank
+  between those two counts in its length.
+- A thread that lies on the same side of all the threads that aren't blank is never tied down, and so
+  is a blank itself. Such a thread is always too long. It has no length, so it's in the warning and
+  not in "The longest warp float is ...". The sheet says that it lies over or under "every" thread,
+  leaving the blanks aside.
 
 ## Writing
 - A run replaces the files of an earlier one with the same name. If it's cut short, it may leave a

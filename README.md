@@ -27,6 +27,8 @@ Drafts are read by Python's configparser, in a sandbox, so keep the out/ folder 
   countermarch looms need.
 - A float that passes more than 7 threads gets a warning, and a line on the sheet. `--max-float N`
   changes the 7.
+- An end that no pick moves, such as an empty dent, is blank, and so is a pick that moves no end. A
+  blank ties nothing down, counts in the length of a float that passes it, and gets a warning itself.
 - It exits with 1 if the draft won't fit, 2 for a bad file or option, 3 if it couldn't write, and 4
   if its own check failed.
 - A draft of 2,000 ends by 2,000 picks takes about half a second, and one of 10,000 by 10,000 ten.
@@ -43,9 +45,8 @@ it has passed.
 - The repeat, woven over and over, gives every end and pick of the fitted draft, and no shorter one
   that comes twice in full does. That its size is printed rightly is only tested.
 - The float that's measured for each thread of the repeat is its longest, on either side of the
-  cloth, counting those that run over the repeat's edge. No loose length anywhere in the whole cloth
-  is longer than is measured for its thread. An end on no shaft counts as a thread here, and not as
-  a gap.
+  cloth, counting those that run over the repeat's edge or past blanks. No loose length anywhere in
+  the whole cloth is longer than is measured for its thread, whether each blank is a thread or a gap.
 - "The longest warp float is ..." gives the longest on any end that's ever tied down, and likewise
   for the weft. There's a warning just when some thread is over the limit or never tied down, and it
   says how many in the repeat are. Every run that succeeds prints this summary.

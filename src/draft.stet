@@ -77,24 +77,27 @@ fn Draft.moves(self, pedal: Int, end: End) -> Bool {
   @tie_up.get(pedal) is some(tied) and end.shafts.any(shaft => tied.has(shaft))
 }
 
-// Returns, for each end, whether it's *blank*, as an empty dent is.
-pub fn Draft.blank_ends(self) -> List<Bool> {
-  claim result.size == @ends.size
-  claim every x, end in @ends {
-    result[x] == every pick in @picks { not @is_moved(end, pick) }
-  }
+// For each end, whether it's *blank*, as an empty dent is.
+pub spec fn Draft.blank_ends(self) -> [Bool] {
+  @ends.map(end => every pick in @picks { not @is_moved(end, pick) })
+}
+
+// For each pick, whether it's blank, as a spacer is.
+pub spec fn Draft.blank_picks(self) -> [Bool] {
+  @picks.map(pick => every end in @ends { not @is_moved(end, pick) })
+}
+
+pub fn Draft.find_blank_ends(self) -> List<Bool> {
+  claim result == @blank_ends()
 
   moved = @shafts_moved_by(@picks.flat_map(pick => pick.pedals))
   @ends.map(end => not end.shafts.any(shaft => moved.has(shaft)))
 }
 
-// Returns, for each pick, whether it's blank, as a spacer is.
-pub fn Draft.blank_picks(self) -> List<Bool> {
-  claim result.size == @picks.size
-  claim every y, pick in @picks {
-    result[y] == every end in @ends { not @is_moved(end, pick) }
-  }
+pub fn Draft.find_blank_picks(self) -> List<Bool> {
+  claim result == @blank_picks()
 
+  // An end that's on all the threaded shafts moves whenever any end does.
   any_end = End { shafts: Set.of(@ends.flat_map(end => end.shafts)).keys() }
   @picks.map(pick => not pick.pedals.any(pedal => @moves(pedal, any_end)))
 }

@@ -1,11 +1,12 @@
 // Measures floats. A *float* is a loose length of thread, which passes over or under several others
 // without being tied down. A *line* says, for each crossing along one thread of the repeat, whether
-// the warp is on top.
+// the warp is on top. It has none where the other thread is blank, since that ties nothing down.
+// A *side* is true for the warp on top.
 part proofs/floats
 
 import ./draft { Draft }
 
-// Crossings in a row that are all alike.
+// Crossings in a row, none of which ties the thread down.
 pub data Run { start: Size, length: Size }
 
 pub data Float {
@@ -13,34 +14,35 @@ pub data Float {
   run: Run?,  // none if the thread is never tied down at all
 }
 
-spec fn is_unbroken(line: [Bool], from: Int, to: Int) -> Bool {
-  0 <= from < to <= line.size and every at in from..to { line[at] == line[from] }
+spec fn is_unbroken(line: [Bool?], side: Bool, from: Int, to: Int) -> Bool {
+  0 <= from <= to <= line.size and every at in from..to { line[at] != some(not side) }
 }
 
-spec fn is_longest_run(line: [Bool], run: Run) -> Bool {
-  is_unbroken(line, run.start, run.start + run.length) and every from in 0..line.size {
+spec fn has_no_run_over(line: [Bool?], side: Bool, length: Int) -> Bool {
+  every from in 0..=line.size {
     every to in 0..=line.size {
-      if is_unbroken(line, from, to) { to - from <= run.length }
+      if is_unbroken(line, side, from, to) { to - from <= length }
     }
   }
 }
 
 // A float that has an end is shorter than the repeat, so it lies within two repeats side by side.
-pub spec fn is_longest_float(line: [Bool], float: Float) -> Bool {
+pub spec fn is_longest_float(line: [Bool?], float: Float) -> Bool {
   match float.run {
-    none => every crossing in line { crossing == float.is_warp_on_top }
-    some(run) => line.has(true)
-      and line.has(false)
-      and is_longest_run(line + line, run)
-      and (line + line)[run.start] == float.is_warp_on_top
+    none => not line.has(some(not float.is_warp_on_top))
+    some(run) => line.has(some(true))
+      and line.has(some(false))
+      and is_unbroken(line + line, float.is_warp_on_top, run.start, run.start + run.length)
+      and has_no_run_over(line + line, true, run.length)
+      and has_no_run_over(line + line, false, run.length)
   }
 }
 
-// The thread stays on one side from `from` up to `to`, when its line is woven over and over.
-spec fn is_loose(line: [Bool], from: Int, to: Int) -> Bool {
+// Nothing ties the thread down from `from` up to `to`, when its line is woven over and over.
+spec fn is_loose(line: [Bool?], side: Bool, from: Int, to: Int) -> Bool {
   line.size > 0
     and 0 <= from < to
-    and every at in from..to { line[at % line.size] == line[from % line.size] }
+    and every at in from..to { line[at % line.size] != some(not side) }
 }
 
 pub spec fn Float.is_at_least(self, length: Int) -> Bool {
@@ -59,41 +61,59 @@ pub spec fn Float.covers(self, thread: [Bool], blanks: [Bool]) -> Bool {
   }
 }
 
+pub fn line_of(crossings: [Bool], blanks: [Bool]) -> List<Bool?> {
+  require blanks.size == crossings.size
+  claim result.size == crossings.size
+  claim every at, crossing in result {
+    crossing == if blanks[at] { none } else { some(crossings[at]) }
+  }
+
+  List.filled_by(crossings.size, at => if blanks[at] { none } else { some(crossings[at]) })
+}
+
 // Returns the first, if several are equally long.
-fn longest_run(line: [Bool]) -> Run {
-  require line.size > 0
-  claim is_longest_run(line, result)
+fn longest_run(line: [Bool?], side: Bool) -> Run {
+  claim is_unbroken(line, side, result.start, result.start + result.length)
+  claim has_no_run_over(line, side, result.length)
 
-  var longest = Run { start: 0, length: 1 }, start = 0
-  for at in 1..line.size {
+  var longest = Run { start: 0, length: 0 }, start = 0
+  for at in 0..line.size {
     // `start` is where the current run began.
-    invariant is_unbroken(line, start, at) and (start == 0 or line[start - 1] != line[start])
+    invariant is_unbroken(line, side, start, at)
+      and (start == 0 or line[start - 1] == some(not side))
 
-    if line[at] != line[start] { start = at }
+    if line[at] == some(not side) { start = at + 1 }
     if at + 1 - start > longest.length { longest = Run { start, length: at + 1 - start } }
   }
 
   longest
 }
 
-fn longest_float(line: [Bool]) -> Float {
-  require line.size > 0
+fn longest_float(line: [Bool?]) -> Float {
   claim is_longest_float(line, result)
 
   // However many edges of the repeat a loose length runs over, it's no longer than this.
-  claim every from: Int {
-    every to: Int {
-      if is_loose(line, from, to) { result.is_at_least(to - from) }
+  claim every side: Bool {
+    every from: Int {
+      every to: Int {
+        if is_loose(line, side, from, to) { result.is_at_least(to - from) }
+      }
     }
   } by {
-    no_loose_length_is_longer(line, result, from, to)
+    no_loose_length_is_longer(line, result, side, from, to)
   }
 
-  if not line.has(not line[0]) { return Float { is_warp_on_top: line[0], run: none } }
+  for side in [true, false] {
+    if not line.has(some(not side)) { return Float { is_warp_on_top: side, run: none } }
+  }
 
+  // A blank is part of a run on each side, so the two sides' runs may overlap.
   twice = line.list() + line.list()
-  run = longest_run(twice)
-  Float { is_warp_on_top: twice[run.start], run }
+  warp = longest_run(twice, true)
+  weft = longest_run(twice, false)
+  is_warp_on_top =
+    warp.length > weft.length or (warp.length == weft.length and warp.start < weft.start)
+  Float { is_warp_on_top, run: if is_warp_on_top { warp } else { weft } }
 }
 
 // The longest float of each thread in the repeat, on either side of the cloth.
@@ -102,12 +122,19 @@ pub data Floats { ends: List<Float>, picks: List<Float> }
 pub fn measure_floats(tile: Draft) -> Floats {
   require tile.ends.size > 0 and tile.picks.size > 0
   claim result.ends.size == tile.ends.size and result.picks.size == tile.picks.size
-  claim every x, end in tile.ends { is_longest_float(tile.column(end), result.ends[x]) }
-  claim every y, pick in tile.picks { is_longest_float(tile.row(pick), result.picks[y]) }
+  claim every x, end in tile.ends {
+    is_longest_float(line_of(tile.column(end), tile.blank_picks()), result.ends[x])
+  }
 
+  claim every y, pick in tile.picks {
+    is_longest_float(line_of(tile.row(pick), tile.blank_ends()), result.picks[y])
+  }
+
+  blank_ends = tile.find_blank_ends()
+  blank_picks = tile.find_blank_picks()
   Floats {
-    ends: tile.ends.map(end => longest_float(tile.column(end))),
-    picks: tile.picks.map(pick => longest_float(tile.row(pick))),
+    ends: tile.ends.map(end => longest_float(line_of(tile.column(end), blank_picks))),
+    picks: tile.picks.map(pick => longest_float(line_of(tile.row(pick), blank_ends))),
   }
 }
 

@@ -1,7 +1,13 @@
+import ./draft { Shed }
 import ./repeat { one_repeat }
 import ./samples { Sketch, draft_of }
 
-fn float_of(picture: Str) -> Float { longest_float(picture.bytes.map(mark => mark == '|')) }
+// A dot is a crossing with a blank thread.
+fn float_of(picture: Str) -> Float {
+  longest_float(
+    line_of(picture.bytes.map(mark => mark == '|'), picture.bytes.map(mark => mark == '.'))
+  )
+}
 
 fn float(is_warp_on_top: Bool, start: Size, length: Size) -> Float {
   Float { is_warp_on_top, run: Run { start, length } }
@@ -18,17 +24,38 @@ test "a float runs on over the edge of the repeat" {
   expect floats.ends[0] == float(true, 2, 3) and floats.picks[3] == float(true, 3, 3)
 }
 
+test "every blank between the two threads that tie a float down counts in its length" {
+  expect float_of("-.||.|..-") == float(true, 1, 7)
+  expect float_of(".-|||-..") == float(false, 5, 5)
+  expect float_of("|.-") == float(true, 0, 2) and float_of("-.|") == float(false, 0, 2)
+  expect float_of(".||") == Float { is_warp_on_top: true, run: none }
+  expect float_of(".--") == Float { is_warp_on_top: false, run: none }
+}
+
+test "a thread is blank if it has a shaft or a pedal, but that moves nothing" {
+  // No pedal that's pressed moves shaft 3, and pedal 4 moves only shaft 4, which has no ends.
+  shed = each(Shed.all)
+  floats = measure_floats(draft_of("1 3 1 2", "1 2 3 4", "1 4 1 2", shed))
+  expect floats.ends[0] == float(shed == :rising, 0, 3) and floats.ends[1].run is none
+  expect floats.picks[0] == float(shed == :rising, 0, 3) and floats.picks[1].run is none
+}
+
 test "a float as long as the limit is allowed, and an endless one never is" {
   expect not float_of("|||-").is_over(3) and float_of("|||-").is_over(2)
   expect float_of("|").is_over(1000)
 }
 
-// Walks from every crossing, round and round the repeat, until the thread changes sides.
-fn walked_length(line: [Bool]) -> Int? {
+// Walks from every crossing, round and round the repeat, until the thread has been on both sides.
+fn walked_length(line: [Bool?]) -> Int? {
   var longest = 0
   for start in 0..line.size {
-    var length = 0
-    while line[(start + length) % line.size] == line[start] {
+    var length = 0, side: Bool? = none
+    loop {
+      if line[(start + length) % line.size] is some(crossing) {
+        if side == some(not crossing) { break }
+        side = crossing
+      }
+
       length += 1
       if length > 3 * line.size { return none }
     }
@@ -40,9 +67,10 @@ fn walked_length(line: [Bool]) -> Int? {
 }
 
 test "every line of up to ten crossings agrees with a walk along the thread" {
+  crossings: List<Bool?> = [some(true), some(false), none]
   for size in 1..=10 {
-    for bits in 0..(1 << size) {
-      line = List.filled_by(size, at => ((bits >> at) & 1) == 1)
+    for digits in 0..3.pow(size) {
+      line = List.filled_by(size, at => crossings[digits / 3.pow(at) % 3])
       found = longest_float(line)
       expect found.run.map(run => Int(run.length)) == walked_length(line)
       if found.run is some(run) { expect run.start < size }

@@ -64,7 +64,7 @@ test "long floats are a warning, and the draft is still written" with scenarios 
         The longest warp float is 3.
         Warning: 4 ends in each repeat float further than 2, including 1 never tied down.
         The longest weft float is 3.
-        Warning: 3 picks in each repeat float further than 2.
+        Warning: 4 picks in each repeat float further than 2.
         Wrote out/loose-fitted.wif and out/loose-threading.txt.
 
         """,

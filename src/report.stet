@@ -2,7 +2,7 @@
 import unicode
 import ./draft { Draft, End }
 import ./fitting { Fitted }
-import ./floats { Float, Floats, covers_the_whole_thread, measure_floats }
+import ./floats { Float, Floats, blanks_repeat, covers_the_whole_thread, line_of, measure_floats }
 import ./loom { Loom }
 import ./pedals { TooFewPedals }
 import ./repeat { one_repeat }
@@ -20,8 +20,9 @@ pub fn examine(draft: Draft, max_float: Int) -> Findings {
   claim every x, end in draft.ends {
     result.floats.ends[x % result.tile.ends.size].covers(draft.column(end), draft.blank_picks())
   } by {
+    blanks_repeat(draft, result.tile)
     covers_the_whole_thread(
-      result.tile.column(end),
+      line_of(result.tile.column(end), result.tile.blank_picks()),
       result.floats.ends[x % result.tile.ends.size],
       draft.column(end),
       draft.blank_picks(),
@@ -31,8 +32,9 @@ pub fn examine(draft: Draft, max_float: Int) -> Findings {
   claim every y, pick in draft.picks {
     result.floats.picks[y % result.tile.picks.size].covers(draft.row(pick), draft.blank_ends())
   } by {
+    blanks_repeat(draft, result.tile)
     covers_the_whole_thread(
-      result.tile.row(pick),
+      line_of(result.tile.row(pick), result.tile.blank_ends()),
       result.floats.picks[y % result.tile.picks.size],
       draft.row(pick),
       draft.blank_ends(),

@@ -31,7 +31,7 @@ test "where no thread is tied down, there's a warning and no length" {
     Fitted from 1 shaft to 1 shaft and 1 pedal.
     The cloth is 2 ends by 2 picks, and its repeat is 2 ends by 1 pick.
     Warning: 2 ends in each repeat float further than 7, including 2 never tied down.
-    The longest weft float is 1.
+    Warning: 1 pick in each repeat floats further than 7, including 1 never tied down.
 
     """
 }

@@ -124,6 +124,7 @@ test "each long float is given with its side and its place" {
     End 4 lies under every pick, and is never tied down.
     Pick 1 floats over 3 ends, from 2 to 4.
     Pick 2 floats over 3 ends, from 2 to 4.
+    Pick 3 floats under 3 ends, from 2 to 4.
     Pick 4 floats over 3 ends, from 2 to 4.
 
     """
