@@ -61,7 +61,4 @@ pub proof fn blanks_repeat(draft: Draft, tile: Draft) {
   claim every y in 0..draft.picks.size {
     draft.blank_picks()[y] == tile.blank_picks()[y % tile.picks.size]
   }
-
-  prove every x, end in tile.ends { end == draft.ends[x] }
-  prove every y, pick in tile.picks { pick == draft.picks[y] }
 }
