@@ -196,6 +196,42 @@ test "a draft that was cut off before its colors is refused" with scenarios {
   })
 }
 
+// Two repeats of a twill each way, with a color for each side.
+fn double_twill() -> Text {
+  "[WARP]\nThreads=8\nColor=1\n[WEFT]\nThreads=8\nColor=2\n"
+    + "[COLOR TABLE]\n1=0,0,0\n2=255,255,255\n3=90,60,30\n"
+    + file_of(draft_of("1 2 3 4 1 2 3 4", "12 23 34 14", "1 2 3 4 1 2 3 4"))
+      .cut_text("[WARP COLORS]").0
+}
+
+fn run_on(file: Str) -> CommandResult {
+  write_file("sent.wif", file)
+  run_command("sent.wif out --shafts 4 --pedals 6")
+}
+
+fn double_twill_fitted() -> CommandResult {
+  CommandResult {
+    stdout: """
+      Fitted from 4 shafts to 4 shafts and 4 pedals.
+      The cloth is 8 ends by 8 picks, and its repeat is 4 ends by 4 picks.
+      The longest warp float is 2.
+      The longest weft float is 2.
+      Wrote out/sent-fitted.wif and out/sent-threading.txt.
+
+      """,
+  }
+}
+
+test "free text, repeated keys and repeated headings in private sections are let go"
+    with scenarios {
+  with_tool(() => {
+    layout = "[PRIVATE Loomworks Layout]\nsaved from the second window\nzoom=1\nzoom=2\n=7\n"
+    file = double_twill().replace("[THREADING]", layout + "[THREADING]")
+      + "[private Loomworks Layout]\nThreads=3\n[PRIVATE Loomworks Layout]\n0A1F 33C0\n"
+    expect run_on(file) == double_twill_fitted()
+  })
+}
+
 test "a draft that weaves nothing won't fit" with scenarios {
   with_tool(() => {
     write_file("idle.wif", file_of(draft_of("1 2", "3", "1")))
