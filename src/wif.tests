@@ -319,3 +319,53 @@ test "a file that's cut anywhere before its last section is refused" (
   cut = each(last_section, Int(position) % last_section)
   expect read_wif(file[..cut]) fails _
 }
+
+table PrivateHeading | line: Str {
+  usual              | "[PRIVATE Loomworks Layout]"
+  mixed              | "[pRiVaTe Loomworks Layout]"
+  bare               | "[Private]"
+  spaced             | "  [ private\tLayout ] ; see [WARP]"
+  hyphened           | "[PRIVATE-Layout]"
+}
+
+table PrivateLine | text: Str {
+  entry           | "Threads=3"
+  numbered        | "1=2"
+  keyless         | "=7"
+  mention         | "as in [WARP]"
+  unclosed        | "[WARP"
+  nameless        | "[]"
+}
+
+data PrivateSection { before: u8, heading: PrivateHeading, lines: List<PrivateLine>, junk: Text }
+
+fn with_private_sections(privates: [PrivateSection]) -> Text {
+  var parts = Ini.parse(twill_file).map(section => ini.format([section]))
+  for private in privates {
+    // With no closing bracket, the junk can't have a heading in it.
+    lines = private.lines.map(line => "{line.text}\n").join("") + private.junk.replace("]", "")
+    parts.insert(Int(private.before) % (parts.size + 1), "{private.heading.line}\n{lines}\n")
+  }
+
+  parts.join("")
+}
+
+test "private sections change nothing, wherever they are and whatever is in them" (
+  privates: List<PrivateSection>,
+) {
+  plain = read_wif(twill_file)
+  source = read_wif(with_private_sections(privates))
+  expect source.draft == plain.draft and source.title == plain.title
+  expect write_wif(source.draft, source.sections) == write_wif(plain.draft, plain.sections)
+}
+
+test "a bad line outside the private sections is refused by its number in the file" (
+  privates: List<PrivateSection>,
+) {
+  other = each("[NOTES]", "[PRIVATEER]", "[MY PRIVATE Layout]")
+  above = with_private_sections(privates) + "{other}\n"
+  number = above.replace("\r\n", "\n").replace("\r", "\n").count("\n") + 1
+  expect read_wif(above + "free text\n") fails ini.NotIni {
+    reason: "line {number} is neither a [section] nor a key=value",
+  }
+}
