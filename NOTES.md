@@ -1,6 +1,11 @@
 # Notes
 
 ## Open questions
+- **Should a private section's bytes count toward the file's encoding and size?** Nothing in one
+  should matter, but a draft that was fitted before has to get the same file, and here the two
+  clash. They still count. So a byte there that isn't UTF-8 has the whole file read as Windows-1252,
+  which garbles accents in a UTF-8 title or note. They also count toward the limit of a thread for
+  each byte.
 - **Should a long float stop a draft?** The spec says to find them. They're reported, and the draft
   is still written, since it's the cloth that the designer drew.
 - **May a pick use two pedals?** The spec doesn't say. It may when one pedal for each pick won't
@@ -19,8 +24,8 @@
   lets lines be left out. So a cut in [WEFT COLORS] gives the later picks the usual color, silently.
   A warning would also be given for whole files that list only some colors.
 - **How forgiving should reading be?** No other program's files have been tried. These are refused:
-  `Color=1,74,56,42`, a liftplan of zeros beside a real treadling, and free text or a repeated key in
-  a private section. These pass silently: a section that [CONTENTS] doesn't list, which then counts,
+  `Color=1,74,56,42`, and a liftplan of zeros beside a real treadling.
+  These pass silently: a section that [CONTENTS] doesn't list, which then counts,
   and a bare line in [NOTES] that starts with `[...]`, which ends the notes.
 - **May a run replace files that it didn't write?** It does. Fitting tweed.wif replaces any
   tweed-fitted.wif in the folder, even another pattern's, or one that was edited by hand.
@@ -35,10 +40,15 @@
 4. Weaving the repeat over and over gives the whole pattern.
 5. The threading sheet tells me to weave the draft that's beside it.
 6. The draft that I was sent is never overwritten, and a draft that won't fit writes nothing.
+7. A draft is the same cloth with or without its private sections.
 
 ## Reading a draft
 - A file is UTF-16 if it has that byte-order mark, or else UTF-8 if it can be, or else Windows-1252.
 - A section counts unless [CONTENTS] says false for it. A repeated section or key is refused.
+- A section is private if its name begins with PRIVATE, in any case, and no letter or digit comes
+  next. It's skipped unread up to the next heading, and may come twice. Line numbers in messages are
+  those of the file.
+- Any line that starts with `[...]` is a heading, even among notes or private text.
 - A file is refused as cut short if [CONTENTS] lists a section that it lacks, and that section bears
   on the crossings or the colors.
 - With no `Rising Shed`, the shed rises. With no `Threads`, they run to the last that's listed.

@@ -30,6 +30,19 @@ def decode(file):
         return file.decode("cp1252", errors="replace")
 
 
+PRIVATE_NAME = re.compile(r"\s*private(?![a-z0-9])", re.IGNORECASE)
+
+
+def without_private_sections(lines):
+    """A program may put anything in its own sections. Their lines are emptied and not dropped, so
+    that the others keep their numbers."""
+    is_private = False
+    for line in lines:
+        if heading := Parser.SECTCRE.match(line):
+            is_private = PRIVATE_NAME.match(heading["header"]) is not None
+        yield "" if is_private else line
+
+
 def parse(file):
     text = decode(file).rstrip("\x1a")  # DOS ends a file with Ctrl-Z.
 
@@ -38,7 +51,7 @@ def parse(file):
 
     parser = Parser()
     try:
-        parser.read_file(lines)
+        parser.read_file(without_private_sections(lines))
     except configparser.DuplicateSectionError as error:
         raise NotIni(f"line {error.lineno} starts [{error.section}] a second time")
     except configparser.DuplicateOptionError as error:

@@ -7,7 +7,8 @@ pub data Section { name: Text, entries: List<Entry> }
 pub data NotIni { reason: Text }
 
 pub port Ini {
-  // Names keep their case, and everything stays in the file's order.
+  // Names keep their case, and everything stays in the file's order. A section whose name begins
+  // with the word PRIVATE is left out unread.
   parse(file: [u8]) readonly -> List<Section> fails NotIni
 }
 

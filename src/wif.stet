@@ -139,7 +139,7 @@ fn with_liftplan(threaded: Draft, sections: Sections, shafts: Count, picks: Coun
 }
 
 // These don't mention shafts or pedals, so they hold for any draft of the same cloth. Any other
-// section, such as a program's private one, may describe the old loom.
+// section may describe the old loom.
 const carried_sections: List<Text> = [
   "TEXT",
   "NOTES",
