@@ -232,6 +232,29 @@ test "free text, repeated keys and repeated headings in private sections are let
   })
 }
 
+test "a color may be followed by its shade" with scenarios {
+  with_tool(() => {
+    file = double_twill()
+      .replace("Color=1", "Color=1,0,0,0")
+      .replace("Color=2", "Color=2, 255, 255, 255")
+    expect run_on(file + "[WARP COLORS]\n1=3,90,60,30\n2=1\n5=3\n") == double_twill_fitted()
+
+    written = read_wif(read_file("out/sent-fitted.wif") else "").draft
+    expect written.ends.filter_map(end => end.color) == [3, 1, 1, 1, 3, 1, 1, 1]
+    expect written.picks.all(pick => pick.color == 2)
+  })
+}
+
+test "a shade that isn't the color table's is refused" with scenarios {
+  with_tool(() => {
+    expect run_on(double_twill() + "[WEFT COLORS]\n2=3,90,60,31\n") == refused(
+      2,
+      "sent.wif can't be read as a draft: [WEFT COLORS] 2 gives color 3 as 90,60,31, "
+        + "but the color table has 90,60,30",
+    )
+  })
+}
+
 test "a draft that weaves nothing won't fit" with scenarios {
   with_tool(() => {
     write_file("idle.wif", file_of(draft_of("1 2", "3", "1")))
