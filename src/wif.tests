@@ -192,6 +192,7 @@ data Dialect {
   is_backward: Bool = false,
   is_lower_case: Bool = false,
   has_comments: Bool = false,
+  has_shades: Bool = false,  // A color's number is followed by its red, green and blue.
   order: u8? = none,  // If this is given, it shuffles the sections, and [CONTENTS] lists them.
 }
 
@@ -214,14 +215,22 @@ fn Dialect.section(self, name: Str, lists: [List<Int>]) -> Text {
   "[{name}]\n{lines.join("")}"
 }
 
-fn Dialect.side(self, side: Str, colors: [Int?], usual: Int) -> Text {
+fn Dialect.color(self, number: Int, palette: Palette) -> Text {
+  if @has_shades and palette.colors.get(number) is some(shade) {
+    "{number},{shade}"
+  } else {
+    "{number}"
+  }
+}
+
+fn Dialect.side(self, side: Str, colors: [Int?], palette: Palette, usual: Int) -> Text {
   has_default = @coloring == :by_default
   var text = "[{side}]\nThreads={colors.size}\n"
-  if has_default { text.add("Color={usual}\n") }
+  if has_default { text.add("Color={@color(usual, palette)}\n") }
   text.add("[{side} COLORS]\n")
   for at, color in colors {
     if color is some(number) and not (has_default and number == usual) {
-      text.add("{at + 1}={number}\n")
+      text.add("{at + 1}={@color(number, palette)}\n")
     } else if @blank == :empty {
       text.add("{at + 1}=\n")
     }
@@ -244,8 +253,8 @@ fn Dialect.file_of(self, draft: Draft) -> Text {
     for number, shade in draft.palette.colors { text.add("{number}={shade}\n") }
   }
 
-  text.add(@side("WARP", draft.ends.map(end => end.color), usual: 1))
-  text.add(@side("WEFT", draft.picks.map(pick => pick.color), usual: 2))
+  text.add(@side("WARP", draft.ends.map(end => end.color), draft.palette, usual: 1))
+  text.add(@side("WEFT", draft.picks.map(pick => pick.color), draft.palette, usual: 2))
   text.add(@section("THREADING", draft.ends.map(end => end.shafts)))
   if @layout != :liftplan {
     text.add(@section("TIEUP", draft.ties()))
@@ -286,6 +295,7 @@ fn expect_read_as_meant(meant: Draft, dialect: Dialect) {
 test "a draft is read as it was meant, however it's written" (sketch: Sketch, dialect: Dialect) {
   var meant = sketch.draft()
   if meant.ends.is_empty() or meant.picks.is_empty() { return }
+  if dialect.has_shades { meant.palette = read_wif(twill_file).draft.palette }
   if dialect.coloring == :partly_uncolored {
     meant.ends[0].color = none
     meant.picks[0].color = none
@@ -299,6 +309,51 @@ test "a draft that leaves out so many lines that it has more picks than bytes is
   dialect = Dialect { layout: :treadling, blank: :left_out, coloring: :all_listed }
   expect dialect.file_of(meant).size < 500
   expect_read_as_meant(meant, dialect)
+}
+
+test "a shade is taken just when the color table gives its color the same three numbers" {
+  (section, line) = each(
+    ("[WARP]", "[WARP]\nThreads=4\nColor=1"),
+    ("[WEFT]", "[WEFT]\nThreads=4\nColor=1"),
+    ("[WARP COLORS]", "[WARP COLORS]\n2=2"),
+    ("[WEFT COLORS]", "[WEFT COLORS]\n3=2"),
+  )
+
+  // The table has colors 1 and 2, and an entry for 3 that isn't a shade.
+  file = twill_file.replace("2=40,30,20", "2=40, 030 ,20 ; peat\n3=40,30,20,0")
+  color = each(1..=4)
+  shade = each(
+    "40,30,20",
+    " 040 , 30,20 ; peat",
+    "250,250,240",
+    "41,30,20",
+    "40,31,20",
+    "40,30,21",
+    "20,30,40",
+  )
+  plain = line.cut_last('=').0 + "={color}"
+  is_same = (color == 1 and shade == "250,250,240")
+    or (color == 2 and (shade == "40,30,20" or shade.ends_with("peat")))
+
+  draft = read_wif(file.replace(line, "{plain},{shade}")).draft catch BadDraft(e) {
+    expect not is_same and e.reason.starts_with("{section} ") and e.reason.contains("color table")
+    return
+  }
+
+  expect is_same and draft == read_wif(file.replace(line, plain)).draft
+}
+
+test "a color that's followed by anything but three numbers is refused" {
+  value = each("1,250,250", "1,250,250,240,", "1,250,250,240,0", "1,,250,240", "1,r,g,b")
+  expect refusal("Color=1", "Color={value}")
+    == "[WARP] Color should be a whole number, not '{value}'"
+}
+
+test "a color table that the contents switch off gives no shades" {
+  file = twill_file.replace("THREADING=yes", "COLOR TABLE=no").replace("3=2", "3=2,40,30,20")
+  expect read_wif(file) fails BadDraft {
+    reason: "[WEFT COLORS] 3 gives color 2 as 40,30,20, but the color table has no shade for it",
+  }
 }
 
 // Nothing in WIF marks the end of a file, so a cut inside the last section can't be told.
