@@ -23,8 +23,8 @@
 - **Should a file that may be cut short in its last section get a warning?** WIF has no end mark, and
   lets lines be left out. So a cut in [WEFT COLORS] gives the later picks the usual color, silently.
   A warning would also be given for whole files that list only some colors.
-- **How forgiving should reading be?** No other program's files have been tried. These are refused:
-  `Color=1,74,56,42`, and a liftplan of zeros beside a real treadling.
+- **How forgiving should reading be?** No other program's files have been tried. A liftplan of
+  zeros beside a real treadling is refused.
   These pass silently: a section that [CONTENTS] doesn't list, which then counts,
   and a bare line in [NOTES] that starts with `[...]`, which ends the notes.
 - **May a run replace files that it didn't write?** It does. Fitting tweed.wif replaces any
@@ -40,7 +40,8 @@
 4. Weaving the repeat over and over gives the whole pattern.
 5. The threading sheet tells me to weave the draft that's beside it.
 6. The draft that I was sent is never overwritten, and a draft that won't fit writes nothing.
-7. A draft is the same cloth with or without its private sections.
+7. A draft is the same cloth with or without its private sections, and with or without shades after
+   its colors' numbers.
 
 ## Reading a draft
 - A file is UTF-16 if it has that byte-order mark, or else UTF-8 if it can be, or else Windows-1252.
@@ -59,6 +60,9 @@
 - A file with both a treadling and a liftplan is refused if they weave different cloth. One that has
   no lines counts as missing, but one whose lines all move nothing doesn't.
 - Colors are told apart by their numbers, and needn't be in the color table.
+- In [WARP], [WEFT], [WARP COLORS] and [WEFT COLORS], a color's number may be followed by its red,
+  green and blue, as in `Color=1,74,56,42`. The draft is refused unless the color table gives that
+  color the same three numbers. The fitted draft keeps the line as it was written.
 
 ## Fitting
 - The shed stays as the draft has it, rising or sinking.

@@ -24,7 +24,8 @@ fn read_draft(sections: Sections, file_size: Int) -> Draft {
   }
 
   threading = sections.lists("THREADING", ends, shafts)
-  warp_colors = thread_colors(sections, "WARP", ends.size)
+  shades = sections.numbered("COLOR TABLE")
+  warp_colors = thread_colors(sections, "WARP", ends.size, shades)
   threaded = Draft {
     shaft_count: shafts.size,
     pedal_count: 0,
@@ -33,12 +34,10 @@ fn read_draft(sections: Sections, file_size: Int) -> Draft {
       shafts: threading.get(x + 1) else [],
       color: warp_colors[x],
     }),
-    picks: thread_colors(sections, "WEFT", picks.size).map(color => Pick { pedals: [], color }),
+    picks: thread_colors(sections, "WEFT", picks.size, shades)
+      .map(color => Pick { pedals: [], color }),
     tie_up: Map(),
-    palette: Palette {
-      range: sections.value("COLOR PALETTE", "Range"),
-      colors: sections.numbered("COLOR TABLE"),
-    },
+    palette: Palette { range: sections.value("COLOR PALETTE", "Range"), colors: shades },
   }
 
   treadled = with_treadling(threaded, sections, shafts, picks)
@@ -98,19 +97,40 @@ fn thread_count(sections: Sections, side: Str, listings: [Str], file_size: Int) 
   count
 }
 
-fn thread_colors(sections: Sections, side: Str, count: Int) -> List<Int?> {
-  usual = sections.number(side, "Color")
+fn thread_colors(sections: Sections, side: Str, count: Int, shades: Map<Int, Text>) -> List<Int?> {
+  usual = sections.value(side, "Color").map(color => parse_color(color, "[{side}] Color", shades))
   listed = sections.numbered("{side} COLORS")
   var colors = List<Int?>()
   for thread in 1..=count {
     if listed.get(thread) is some(color) and not color.is_empty() {
-      colors.push(parse_number(color, "[{side} COLORS] {thread}"))
+      colors.push(parse_color(color, "[{side} COLORS] {thread}", shades))
     } else {
       colors.push(usual)
     }
   }
 
   colors
+}
+
+// A color's number may be followed by its red, green and blue. If they aren't the table's, there's
+// no telling which was meant.
+fn parse_color(text: Str, place: Str, shades: Map<Int, Text>) -> Int {
+  (number, some(shade)) = text.cut(',') else return parse_number(text, place)
+  levels = parse_shade(shade) else return parse_number(text, place)
+  color = parse_number(number.trim(), place)
+  listed = shades.get(color) else ""
+  if parse_shade(listed) == levels { return color }
+
+  known = if listed.is_empty() { "no shade for it" } else { listed }
+  fail BadDraft {
+    reason: "{place} gives color {color} as {shade.trim()}, but the color table has {known}",
+  }
+}
+
+fn parse_shade(text: Str) -> (Int, Int, Int)? {
+  [some(red), some(green), some(blue)] =
+    text.split(',').map(part => part.trim().to_int()) else return none
+  (red, green, blue)
 }
 
 fn with_treadling(threaded: Draft, sections: Sections, shafts: Count, picks: Count) -> Draft? {
