@@ -255,6 +255,25 @@ test "a shade that isn't the color table's is refused" with scenarios {
   })
 }
 
+test "an empty liftplan doesn't get a good treadling refused" with scenarios {
+  with_tool(() => {
+    zeros = "[LIFTPLAN]\n1=0\n2=0\n3=\n4=0\n5=0\n6=0\n7=\n8=0\n"
+    expect run_on(double_twill() + zeros) == double_twill_fitted()
+  })
+}
+
+test "a liftplan that weaves another cloth is refused at the first pick that differs"
+    with scenarios {
+  with_tool(() => {
+    liftplan = "[LIFTPLAN]\n1=1,2\n2=2,3\n3=1,3\n4=1,4\n5=1,2\n6=2,4\n7=3,4\n8=1,4\n"
+    expect run_on(double_twill() + liftplan) == refused(
+      2,
+      "sent.wif can't be read as a draft: "
+        + "[TREADLING] and [LIFTPLAN] weave different cloth, first at pick 3",
+    )
+  })
+}
+
 test "a draft that weaves nothing won't fit" with scenarios {
   with_tool(() => {
     write_file("idle.wif", file_of(draft_of("1 2", "3", "1")))
