@@ -1,5 +1,5 @@
 import random
-import ./samples { Sketch, picture, twill, twill_file }
+import ./samples { Number, Sketch, picture, twill, twill_file }
 
 const twill_picture = "||-- -||- --|| |--|"
 const twill_liftplan = "[LIFTPLAN]\n1=1,2\n2=2,3\n3=3,4\n4=4,1\n"
@@ -302,6 +302,78 @@ test "a draft is read as it was meant, however it's written" (sketch: Sketch, di
   }
 
   expect_read_as_meant(meant, dialect)
+}
+
+// What a file says that each pick does, in its treadling or in its liftplan.
+type Plan = as_meant | idle | changed(pick: u8, shafts: List<Number>)
+
+fn Plan.lifts(self, meant: Draft) -> List<List<Int>> {
+  var lifts = meant.picks.map(pick => meant.shafts_moved_by(pick.pedals).keys())
+  match self {
+    :as_meant => {}
+    :idle => lifts = List.filled(lifts.size, [])
+    :changed(pick, shafts) => lifts[Int(pick) % lifts.size] = shafts.map(shaft => Int(shaft))
+  }
+
+  lifts
+}
+
+// Returns, for each pick, which ends it moves.
+fn ends_moved(ends: [End], lifts: [List<Int>]) -> List<List<Bool>> {
+  lifts.map(lift => ends.map(end => end.shafts.any(shaft => lift.has(shaft))))
+}
+
+test "a treadling or a liftplan gives way just when it moves no shaft, and otherwise they must agree" (
+  sketch: Sketch,
+  dialect: Dialect,
+  treadling: Plan,
+  liftplan: Plan,
+) {
+  meant = sketch.draft()
+  if meant.ends.is_empty() or meant.picks.is_empty() { return }
+  treadled = treadling.lifts(meant)
+  lifted = liftplan.lifts(meant)
+
+  // Each pick has its own pedal, and the last pedal is tied up but never pressed.
+  ties = treadled + [[1].list()]
+  presses = List.filled_by(treadled.size, y => [y + 1].list())
+  file = "[WIF]\n[WEAVING]\nShafts=6\nTreadles={ties.size}\n[WEFT]\nThreads={presses.size}\n"
+    + Dialect { ..dialect, blank: :zero }.section("THREADING", meant.ends.map(end => end.shafts))
+    + dialect.section("TIEUP", ties)
+    + dialect.section("TREADLING", presses)
+    + dialect.section("LIFTPLAN", lifted)
+
+  cloths = [treadled, lifted]
+    .filter(lifts => lifts.any(lift => not lift.is_empty()))
+    .map(lifts => ends_moved(meant.ends, lifts))
+  if cloths is [one, other] and one != other {
+    var pick = 1
+    while one[pick - 1] == other[pick - 1] { pick += 1 }
+    expect read_wif(file) fails BadDraft {
+      reason: "[TREADLING] and [LIFTPLAN] weave different cloth, first at pick {pick}",
+    }
+
+    return
+  }
+
+  draft = read_wif(file).draft
+  expect draft.picks.map(pick => draft.row(pick))
+    == (cloths.first() else ends_moved(meant.ends, treadled))
+}
+
+test "with no count, the one that moves no shaft adds no picks" {
+  uncounted = twill_file.replace("Threads=4", "")
+  idle = "1=0\n6=0\n"
+  file = each(
+    uncounted + "[LIFTPLAN]\n{idle}",
+    uncounted.cut_text("[TREADLING]").0 + "[TREADLING]\n{idle}{twill_liftplan}",
+  )
+  expect picture(read_wif(file).draft) == twill_picture
+}
+
+test "a liftplan that moves only a shaft with no ends doesn't give way" {
+  expect refusal("[WEAVING]\nShafts=4", "[LIFTPLAN]\n1=5\n[WEAVING]\nShafts=5")
+    == "[TREADLING] and [LIFTPLAN] weave different cloth, first at pick 1"
 }
 
 test "a draft that leaves out so many lines that it has more picks than bytes is refused" {
