@@ -23,8 +23,7 @@
 - **Should a file that may be cut short in its last section get a warning?** WIF has no end mark, and
   lets lines be left out. So a cut in [WEFT COLORS] gives the later picks the usual color, silently.
   A warning would also be given for whole files that list only some colors.
-- **How forgiving should reading be?** No other program's files have been tried. A liftplan of
-  zeros beside a real treadling is refused.
+- **How forgiving should reading be?** No other program's files have been tried.
   These pass silently: a section that [CONTENTS] doesn't list, which then counts,
   and a bare line in [NOTES] that starts with `[...]`, which ends the notes.
 - **May a run replace files that it didn't write?** It does. Fitting tweed.wif replaces any
@@ -57,8 +56,10 @@
 - A shaft, pedal, end or pick beyond the file's own count is refused, and so is a count of threads
   that's larger than the file's size in bytes. Beyond the count, a thread's color is ignored, and so
   is a line whose value is empty or 0.
-- A file with both a treadling and a liftplan is refused if they weave different cloth. One that has
-  no lines counts as missing, but one whose lines all move nothing doesn't.
+- A treadling or a liftplan that has no lines counts as missing. If a file has both, and only one
+  moves a shaft in any pick, that one is used. With no `Threads`, it alone says how many picks there
+  are. If both move shafts and they weave different cloth, the file is refused, and the message names
+  the first pick that differs.
 - Colors are told apart by their numbers, and needn't be in the color table.
 - In [WARP], [WEFT], [WARP COLORS] and [WEFT COLORS], a color's number may be followed by its red,
   green and blue, as in `Color=1,74,56,42`. The draft is refused unless the color table gives that

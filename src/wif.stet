@@ -42,13 +42,34 @@ fn read_draft(sections: Sections, file_size: Int) -> Draft {
 
   treadled = with_treadling(threaded, sections, shafts, picks)
   lifted = with_liftplan(threaded, sections, shafts, picks)
-  if treadled is some(a) and lifted is some(b) and not a.weaves_same_cloth_as(b) {
-    fail BadDraft { reason: "[TREADLING] and [LIFTPLAN] weave different cloth" }
+  if treadled is some(a) and lifted is some(b) {
+    // Some programs fill the one that they don't use with zeros. Its lines aren't picks.
+    if moves_a_shaft(a) != moves_a_shaft(b) {
+      (used, listing) = if moves_a_shaft(a) { (a, "TREADLING") } else { (b, "LIFTPLAN") }
+      count = thread_count(sections, "WEFT", [listing], file_size)
+      return Draft { ..used, picks: used.picks[..count] }
+    }
+
+    check_picks_agree(a, b)
   }
 
   treadled
     else lifted
     else fail BadDraft { reason: "there's no [LIFTPLAN], and no [TREADLING] with a [TIEUP]" }
+}
+
+fn moves_a_shaft(draft: Draft) -> Bool {
+  draft.picks.any(pick => not draft.shafts_moved_by(pick.pedals).is_empty())
+}
+
+fn check_picks_agree(treadled: Draft, lifted: Draft) {
+  for y, pick in treadled.picks {
+    if treadled.row(pick) != lifted.row(lifted.picks[y]) {
+      fail BadDraft {
+        reason: "[TREADLING] and [LIFTPLAN] weave different cloth, first at pick {y + 1}",
+      }
+    }
+  }
 }
 
 // The sections that the cloth is read from.

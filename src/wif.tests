@@ -64,10 +64,10 @@ test "a liftplan may stand in for the treadling, or agree with it" {
   expect picture(changed("[TIEUP]", "[LIFTPLAN]\n[TIEUP]")) == twill_picture
 }
 
-test "a liftplan that lifts nothing is still a liftplan" {
+test "a liftplan that lifts nothing is used only if there's nothing else" {
   idle = "[LIFTPLAN]\n1={each("0", "")}\n"
   expect picture(read_wif(twill_file.cut_text("[TIEUP]").0 + idle).draft) == "---- ---- ---- ----"
-  expect refusal("[TIEUP]", idle + "[TIEUP]") == "[TREADLING] and [LIFTPLAN] weave different cloth"
+  expect changed("[TIEUP]", idle + "[TIEUP]") == read_wif(twill_file).draft
 }
 
 test "past the last thread, a color or a line that names nothing is ignored" {
@@ -90,7 +90,7 @@ test "a file that doesn't describe one cloth is refused" {
   expect refusal("THREADING=yes", "THREADING=no") == "there's no [THREADING] section"
   expect refusal("[TIEUP]", "[TIE]") == "there's no [LIFTPLAN], and no [TREADLING] with a [TIEUP]"
   expect refusal("[TIEUP]", "[LIFTPLAN]\n1=1\n[TIEUP]")
-    == "[TREADLING] and [LIFTPLAN] weave different cloth"
+    == "[TREADLING] and [LIFTPLAN] weave different cloth, first at pick 1"
   expect refusal("Shafts=4", "") == "[WEAVING] has no Shafts"
   expect refusal("Treadles=4", "") == "[WEAVING] has no Treadles"
   expect refusal("[TEXT]", "[warp]") == "there are two [WARP] sections"
