@@ -6,28 +6,6 @@
   clash. They still count. So a byte there that isn't UTF-8 has the whole file read as Windows-1252,
   which garbles accents in a UTF-8 title or note. They also count toward the limit of a thread for
   each byte.
-- **Should a long float stop a draft?** The spec says to find them. They're reported, and the draft
-  is still written, since it's the cloth that the designer drew.
-- **May a pick use two pedals?** The spec doesn't say. It may when one pedal for each pick won't
-  fit, unless the weaver asks for one foot only.
-- **Should an end that never moves keep a shaft?** It's put on none, even if the loom has some to
-  spare. On a real loom it would then lie in the middle of the shed, and not below it.
-- **Should floats be measured where the whole draft meets itself too?** They're measured on the
-  shortest repeat. Pedals 1 1 1 1 2 1 1 1 1 2 1 1 1 1 repeat after 5 picks, with a float of 4. A
-  weaver who follows the WIF file twice over gets a float of 8 at the join, with no warning.
-- **Should it look for other threadings?** It only combines shafts that always move together. Ends on
-  shafts 1+2, 3, 4, 3+4 and 1+2+3, lifted a shaft at a time, are told "it needs 4 shafts", though 3
-  would do with long-eyed heddles.
-- **Should a search that gives up try again with fewer pedals?** It doesn't, so now and then a draft
-  fits with `--pedals 12` and is refused with 14. The refusal says that the search gave up.
-- **Should a file that may be cut short in its last section get a warning?** WIF has no end mark, and
-  lets lines be left out. So a cut in [WEFT COLORS] gives the later picks the usual color, silently.
-  A warning would also be given for whole files that list only some colors.
-- **How forgiving should reading be?** No other program's files have been tried.
-  These pass silently: a section that [CONTENTS] doesn't list, which then counts,
-  and a bare line in [NOTES] that starts with `[...]`, which ends the notes.
-- **May a run replace files that it didn't write?** It does. Fitting tweed.wif replaces any
-  tweed-fitted.wif in the folder, even another pattern's, or one that was edited by hand.
 
 ## Rules that must always hold
 1. The fitted draft is my cloth: read back, it has the same thread on top and the same colors at
@@ -44,13 +22,15 @@
 
 ## Reading a draft
 - A file is UTF-16 if it has that byte-order mark, or else UTF-8 if it can be, or else Windows-1252.
-- A section counts unless [CONTENTS] says false for it. A repeated section or key is refused.
+- A section counts unless [CONTENTS] says false for it, even if it isn't listed there. Outside private
+  sections, a repeated section or key is refused, and so is free text.
 - A section is private if its name begins with PRIVATE, in any case, and no letter or digit comes
   next. It's skipped unread up to the next heading, and may come twice. Line numbers in messages are
   those of the file.
-- Any line that starts with `[...]` is a heading, even among notes or private text.
+- Any line that starts with `[...]` is a heading, so it ends the notes or a private section.
 - A file is refused as cut short if [CONTENTS] lists a section that it lacks, and that section bears
-  on the crossings or the colors.
+  on the crossings or the colors. A cut in the last section gets no warning of its own, since WIF has
+  no end mark and lets lines be left out.
 - With no `Rising Shed`, the shed rises. With no `Threads`, they run to the last that's listed.
 - An end on several shafts moves with any of them, and one on no shaft never moves.
 - A shaft, pedal, end or pick beyond the file's own count is refused, and so is a count of threads
@@ -67,12 +47,15 @@
 
 ## Fitting
 - The shed stays as the draft has it, rising or sinking.
-- An end that never moves is put on no shaft, and a pick that moves nothing has no pedal.
-- An end is left on several shafts only if the loom hasn't enough to put each end on one. Such a
-  threading only combines shafts, so another might need fewer shafts or pedals, or repeat sooner.
+- An end that never moves is put on no shaft, even if some are spare. A pick that moves nothing has
+  no pedal.
+- Only shafts that always move together are combined. An end is left on several shafts only if the
+  loom hasn't enough to put each end on one. Another such threading might need fewer shafts or pedals,
+  or repeat sooner, but none is looked for.
 - Picks that move the same ends are treadled alike, even if the draft moved them by different shafts.
-- Each pick gets one pedal if there are enough. Otherwise the draft's own pedals are tried in pairs,
-  and then a search looks for others. It stops after a fixed number of steps, and says if it did.
+- Each pick gets one pedal if there are enough. Otherwise it may take two, unless the weaver asks for
+  one foot. The draft's own pedals are tried in pairs, and then a search looks for others. It stops
+  after a fixed number of steps, says if it did, and isn't tried again with fewer pedals.
 - Shafts and pedals keep their old order, as far as they can.
 - A draft in which no end ever moves is refused.
 - The fitted draft is UTF-8 and always has a tie-up and a treadling. It keeps the title, notes,
@@ -82,8 +65,9 @@
 - The repeat is the shortest run of fitted ends, or of picks, with their colors, that makes the
   whole draft. It has to come twice in full, and may then be cut short. Otherwise it's the whole
   draft.
-- Floats are measured on both sides of the cloth, as if the repeat went on forever each way. Each
-  thread is reported once, with its longest float.
+- Floats are measured on both sides of the cloth, as if the repeat went on forever each way, and not
+  where the whole draft meets itself. Each thread is reported once, with its longest float.
+- A long float gets a warning, and doesn't stop the draft from being written.
 - An end is blank if no pick moves it, and a pick is blank if it moves no end. A blank ties nothing
   down, in either shed. A float runs from one thread that ties it down to the next, and every blank
   between those two counts in its length.
@@ -93,6 +77,6 @@
   leaving the blanks aside.
 
 ## Writing
-- A run replaces the files of an earlier one with the same name. If it's cut short, it may leave a
-  draft with no sheet. A refused draft leaves the earlier files as they were.
+- A run replaces any files that have its outputs' names, whoever wrote them. If it's cut short, it may
+  leave a draft with no sheet. A refused draft leaves the earlier files as they were.
 - The sheet is headed by the draft's title, or else by its file's name.

@@ -26,12 +26,32 @@ Drafts are read by Python's configparser, in a sandbox, so keep the out/ folder 
 - If the pedals run short, some picks take two at once. `--feet 1` forbids that, as most
   countermarch looms need.
 - A float that passes more than 7 threads gets a warning, and a line on the sheet. `--max-float N`
-  changes the 7.
+  changes the 7. The draft is still written.
 - An end that no pick moves, such as an empty dent, is blank, and so is a pick that moves no end. A
   blank ties nothing down, counts in the length of a float that passes it, and gets a warning itself.
 - It exits with 1 if the draft won't fit, 2 for a bad file or option, 3 if it couldn't write, and 4
   if its own check failed.
 - A draft of 2,000 ends by 2,000 picks takes about half a second, and one of 10,000 by 10,000 ten.
+
+## What could surprise you
+- **It replaces files without asking.** Fitting tweed.wif replaces any tweed-fitted.wif and
+  tweed-threading.txt in the folder, even another pattern's, or one that you edited.
+- **Floats are measured on the shortest repeat,** and not where the whole draft meets itself. Pedals
+  1 1 1 1 2 1 1 1 1 2 1 1 1 1 repeat after 5 picks, with a float of 4. If you weave all 14 twice
+  over, you get a float of 8 at the join, with no warning.
+- **An end that never moves gets no shaft,** even if you have some to spare. If it's a real thread,
+  it will then lie in the middle of the shed.
+- **Only shafts that always move together are combined.** A draft that "needs 4 shafts" might go on 3
+  with another threading and long-eyed heddles.
+- **The search for a two-footed tie-up may give up,** on looms with more than about ten pedals. It
+  says so, and isn't tried again. A draft that's refused with `--pedals 14` may fit with 12.
+- **A file that's cut short in its last section gets no warning of its own.** A cut in [WEFT COLORS]
+  gives the later picks the usual color.
+- **Reading is strict.** Free text, or a repeated key or section, gets a draft refused, except in a
+  [PRIVATE ...] section. So does a shade, as in `Color=1,74,56,42`, that isn't the color table's, or
+  a liftplan and a treadling that both move shafts and weave different cloth.
+- **Two things are read silently.** A section that [CONTENTS] doesn't list still counts. A line that
+  starts with `[...]` begins a new section, so in [NOTES] it drops the later notes.
 
 ## How sure it is
 **Checked on every run.** Before it's saved, the new draft is read back. It must have the same
@@ -64,13 +84,14 @@ it has passed.
   and have to read as they were meant. A script also weaves the input and the output with a separate
   reader. Both cover default colors, ends on several shafts or none, and several pedals at once. No
   files from other weaving programs have been tried.
+- That private sections and shades don't change the cloth, and which of a treadling and a liftplan
+  is used.
 - That a file which was cut short is refused, if its [CONTENTS] lists a section of the cloth that was
   lost. A cut in the last such section, or after it, can go unnoticed.
 - That the title, notes, symbols, spacing and thickness are kept.
 - That a draft is refused only if its combined shafts are too many, or no tie-up weaves it on them.
-  Another threading, with long-eyed heddles, might still fit. Refusals for pedals are compared with
-  trying every tie-up, on four shafts. On looms with more than about ten pedals the search may give
-  up, and then says so. It's then worth trying a smaller `--pedals`.
+  Refusals for pedals are compared with trying every tie-up, on four shafts. That leaves out a search
+  that gives up.
 - The sheet's tie-up, threading, treadling and colors. A test follows them as a weaver would, on
   generated drafts, and has to get the fitted draft.
 - The other messages, the exit codes, and the defaults of two feet and a float of 7.
