@@ -1,11 +1,7 @@
 # Notes
 
 ## Open questions
-- **Should a private section's bytes count toward the file's encoding and size?** Nothing in one
-  should matter, but a draft that was fitted before has to get the same file, and here the two
-  clash. They still count. So a byte there that isn't UTF-8 has the whole file read as Windows-1252,
-  which garbles accents in a UTF-8 title or note. They also count toward the limit of a thread for
-  each byte.
+None.
 
 ## Rules that must always hold
 1. The fitted draft is my cloth: read back, it has the same thread on top and the same colors at
@@ -13,12 +9,16 @@
 2. I'm never handed a draft that needs more shafts or pedals than my loom has, or more feet than I
    have.
 3. A loose thread is never reported shorter than it is, even where it runs over the edge of the
-   repeat, and whether a blank is a thread or a gap.
-4. Weaving the repeat over and over gives the whole pattern.
+   repeat, and whether a blank is a thread or a gap. With `--borders`, that holds in a border, in the
+   body and across a join.
+4. Weaving the repeat over and over gives the whole pattern. Where there are borders, then border,
+   body and border, followed as the sheet gives them, make every end and pick of the fitted draft, in
+   order and in its color.
 5. The threading sheet tells me to weave the draft that's beside it.
 6. The draft that I was sent is never overwritten, and a draft that won't fit writes nothing.
 7. A draft is the same cloth with or without its private sections, and with or without shades after
    its colors' numbers.
+8. The fitted draft is the same file with and without `--borders`, and so is any refusal.
 
 ## Reading a draft
 - A file is UTF-16 if it has that byte-order mark, or else UTF-8 if it can be, or else Windows-1252.
@@ -26,7 +26,7 @@
   sections, a repeated section or key is refused, and so is free text.
 - A section is private if its name begins with PRIVATE, in any case, and no letter or digit comes
   next. It's skipped unread up to the next heading, and may come twice. Line numbers in messages are
-  those of the file.
+  those of the file. Its bytes still count toward the file's encoding and size.
 - Any line that starts with `[...]` is a heading, so it ends the notes or a private section.
 - A file is refused as cut short if [CONTENTS] lists a section that it lacks, and that section bears
   on the crossings or the colors. A cut in the last section gets no warning of its own, since WIF has
@@ -65,8 +65,9 @@
 - The repeat is the shortest run of fitted ends, or of picks, with their colors, that makes the
   whole draft. It has to come twice in full, and may then be cut short. Otherwise it's the whole
   draft.
-- Floats are measured on both sides of the cloth, as if the repeat went on forever each way, and not
-  where the whole draft meets itself. Each thread is reported once, with its longest float.
+- Floats are measured on both sides of the cloth. In a direction with no borders, that's as if the
+  repeat went on forever, and not where the whole draft meets itself. Each thread is reported once,
+  with its longest float, or the first if there's a tie.
 - A long float gets a warning, and doesn't stop the draft from being written.
 - An end is blank if no pick moves it, and a pick is blank if it moves no end. A blank ties nothing
   down, in either shed. A float runs from one thread that ties it down to the next, and every blank
@@ -75,6 +76,26 @@
   is a blank itself. Such a thread is always too long. It has no length, so it's in the warning and
   not in "The longest warp float is ...". The sheet says that it lies over or under "every" thread,
   leaving the blanks aside.
+
+## Borders
+These apply with `--borders`, to the fitted ends and to the picks separately.
+- The body is the longest stretch that has a repeat, or the first of equally long ones. The threads
+  before and after it are its borders, and either may be empty. There are no borders if the body is
+  all of the threads, or if no such stretch has more than half of them.
+- The summary gives the body's repeat, then where each body runs, and then the floating selvedges.
+  Those threads' numbers have commas in the summary, and none in the rest of the sheet.
+- A floating selvedge is a blank end that's the cloth's first or last, and is in a border. It's left
+  out of the warning and the sheet's list of floats, and is otherwise a blank like any other.
+- Where the ends have borders, each pick is measured across the whole cloth, and a float stops at the
+  cloth's edge. Likewise each end, where the picks have borders. A thread that only a border ties
+  down has a length, and one that nothing ties down still has none.
+- Where the ends have borders, their warning counts all the cloth's ends, and says "in the cloth".
+  Likewise for picks.
+- The sheet gives each part that isn't empty, shortened to its own repeat, under a line such as
+  "Ends 9 to 680", or "Ends 1 to 1" for a single thread. Threads have their numbers in the whole cloth.
+- The sheet's list of long floats has every thread of the borders, and the body's first repeat. If it
+  lists any of the body's, it says that they come again in every repeat. Where there are borders, its
+  heading names them too.
 
 ## Writing
 - A run replaces any files that have its outputs' names, whoever wrote them. If it's cut short, it may

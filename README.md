@@ -50,6 +50,9 @@ Drafts are read by Python's configparser, in a sandbox, so keep the out/ folder 
 - **Reading is strict.** Free text, or a repeated key or section, gets a draft refused, except in a
   [PRIVATE ...] section. So does a shade, as in `Color=1,74,56,42`, that isn't the color table's, or
   a liftplan and a treadling that both move shafts and weave different cloth.
+- **A private section's bytes still count toward the file's encoding and size,** though it's skipped.
+  A byte there that isn't UTF-8 has the whole file read as Windows-1252, which garbles the accents in
+  a UTF-8 title or note. Its bytes also count toward the limit of one thread for each byte of the file.
 - **Two things are read silently.** A section that [CONTENTS] doesn't list still counts. A line that
   starts with `[...]` begins a new section, so in [NOTES] it drops the later notes.
 
