@@ -1,5 +1,6 @@
 // Finds the smallest part of a draft that makes all of it when it's woven over and over.
 import ./draft { Draft }
+import ./matches { agree, matches_with_start }
 
 pub spec fn repeats_every<T: Equal + Exact>(threads: [T], length: Int) -> Bool {
   length >= 1 and every at in 0..threads.size { threads[at] == threads[at % length] }
@@ -15,22 +16,31 @@ pub fn repeat_length<T: Equal>(threads: [T]) -> Size {
     2 * shorter > threads.size or not repeats_every(threads, shorter)
   }
 
+  matched = matches_with_start(threads)
   for length in 1..threads.size / 2 + 1 {
-    if has_period(threads, length) { return length }
+    proof repeats_if_it_matches_itself(threads, length)
+    if length + matched[length] == threads.size { return length }
   }
 
   threads.size
 }
 
-fn has_period<T: Equal>(threads: [T], length: Int) -> Bool {
-  require length >= 1
-  claim result == repeats_every(threads, length)
+proof fn repeats_if_it_matches_itself<T: Equal + Exact>(threads: [T], length: Int) {
+  require 1 <= length <= threads.size
+  claim repeats_every(threads, length) == agree(threads, 0, length, threads.size - length)
 
-  for at in length..threads.size {
-    if threads[at] != threads[at % length] { return false }
+  if agree(threads, 0, length, threads.size - length) {
+    prove every at in 0..threads.size { threads[at] == threads[at % length] } by {
+      same_as_in_first_repeat(threads, length, at)
+    }
   }
+}
 
-  true
+proof fn same_as_in_first_repeat<T: Equal + Exact>(threads: [T], length: Int, at: Int) {
+  require length >= 1, 0 <= at < threads.size, agree(threads, 0, length, threads.size - length)
+  claim threads[at] == threads[at % length]
+
+  if at >= length { same_as_in_first_repeat(threads, length, at - length) }
 }
 
 // A thread's color is part of the pattern, as well as its shafts or pedals.

@@ -15,3 +15,7 @@ test "a houndstooth repeats with its colors, and not with its twill" {
   for at in 0..16 { draft.ends[at].color = at / 4 % 2 }
   expect one_repeat(draft).ends.size == 8 and one_repeat(draft).picks.size == 4
 }
+
+test "a long tabby that's spoiled by its last thread is quickly found to have no repeat" {
+  expect repeat_length(("12".repeat(500_000) + "3").bytes) == 1_000_001
+}
