@@ -40,3 +40,14 @@ pub fn matches_with_start<T: Equal>(threads: [T]) -> List<Size> {
 
   lengths
 }
+
+// Returns, for each place, how many threads from there match those from `anchor`.
+pub fn matches_with<T: Equal + Copy>(threads: [T], anchor: Size) -> List<Size> {
+  require anchor < threads.size
+  claim result.size == threads.size
+  claim every at, length in result { match_for(threads, anchor, at, length) }
+
+  wanted = threads[anchor..].list()
+  lengths = matches_with_start(wanted + threads.list())
+  List.filled_by(threads.size, at => min(lengths[wanted.size + at], wanted.size))
+}

@@ -25,7 +25,7 @@ pub fn repeat_length<T: Equal>(threads: [T]) -> Size {
   threads.size
 }
 
-proof fn repeats_if_it_matches_itself<T: Equal + Exact>(threads: [T], length: Int) {
+pub proof fn repeats_if_it_matches_itself<T: Equal + Exact>(threads: [T], length: Int) {
   require 1 <= length <= threads.size
   claim repeats_every(threads, length) == agree(threads, 0, length, threads.size - length)
 
