@@ -6,6 +6,10 @@ part proofs/floats
 
 import ./draft { Draft }
 
+// A line is either one repeat, which goes round from its last crossing to its first, or the whole
+// of a thread, which stops at the cloth's edges.
+pub type Extent = repeat | whole
+
 // Crossings in a row, none of which ties the thread down.
 pub data Run { start: Size, length: Size }
 
@@ -26,22 +30,29 @@ spec fn has_no_run_over(line: [Bool?], side: Bool, length: Int) -> Bool {
   }
 }
 
-// A float that has an end is shorter than the repeat, so it lies within two repeats side by side.
-pub spec fn is_longest_float(line: [Bool?], float: Float) -> Bool {
+// In a repeat, a float that has an end is shorter than the line, so it lies within two side by
+// side.
+spec fn laid_out(line: [Bool?], extent: Extent) -> [Bool?] {
+  if extent == :repeat { line + line } else { line }
+}
+
+pub spec fn is_longest_float(line: [Bool?], extent: Extent, float: Float) -> Bool {
+  laid = laid_out(line, extent)
   match float.run {
     none => not line.has(some(not float.is_warp_on_top))
     some(run) => line.has(some(true))
       and line.has(some(false))
-      and is_unbroken(line + line, float.is_warp_on_top, run.start, run.start + run.length)
-      and has_no_run_over(line + line, true, run.length)
-      and has_no_run_over(line + line, false, run.length)
+      and is_unbroken(laid, float.is_warp_on_top, run.start, run.start + run.length)
+      and has_no_run_over(laid, true, run.length)
+      and has_no_run_over(laid, false, run.length)
   }
 }
 
-// Nothing ties the thread down from `from` up to `to`, when its line is woven over and over.
-spec fn is_loose(line: [Bool?], side: Bool, from: Int, to: Int) -> Bool {
+// Nothing ties the thread down from `from` up to `to`, when a repeat is woven over and over.
+spec fn is_loose(line: [Bool?], extent: Extent, side: Bool, from: Int, to: Int) -> Bool {
   line.size > 0
     and 0 <= from < to
+    and (extent == :repeat or to <= line.size)
     and every at in from..to { line[at % line.size] != some(not side) }
 }
 
@@ -89,18 +100,18 @@ fn longest_run(line: [Bool?], side: Bool) -> Run {
   longest
 }
 
-fn longest_float(line: [Bool?]) -> Float {
-  claim is_longest_float(line, result)
+fn longest_float(line: [Bool?], extent: Extent = :repeat) -> Float {
+  claim is_longest_float(line, extent, result)
 
   // However many edges of the repeat a loose length runs over, it's no longer than this.
   claim every side: Bool {
     every from: Int {
       every to: Int {
-        if is_loose(line, side, from, to) { result.is_at_least(to - from) }
+        if is_loose(line, extent, side, from, to) { result.is_at_least(to - from) }
       }
     }
   } by {
-    no_loose_length_is_longer(line, result, side, from, to)
+    no_loose_length_is_longer(line, extent, result, side, from, to)
   }
 
   for side in [true, false] {
@@ -108,9 +119,9 @@ fn longest_float(line: [Bool?]) -> Float {
   }
 
   // A blank is part of a run on each side, so the two sides' runs may overlap.
-  twice = line.list() + line.list()
-  warp = longest_run(twice, true)
-  weft = longest_run(twice, false)
+  laid = if extent == :repeat { line.list() + line.list() } else { line.list() }
+  warp = longest_run(laid, true)
+  weft = longest_run(laid, false)
   is_warp_on_top =
     warp.length > weft.length or (warp.length == weft.length and warp.start < weft.start)
   Float { is_warp_on_top, run: if is_warp_on_top { warp } else { weft } }
@@ -119,22 +130,23 @@ fn longest_float(line: [Bool?]) -> Float {
 // The longest float of each thread in the repeat, on either side of the cloth.
 pub data Floats { ends: List<Float>, picks: List<Float> }
 
-pub fn measure_floats(tile: Draft) -> Floats {
+// `width` says whether the tile's ends are a repeat or the whole cloth's, and `length` its picks.
+pub fn measure_floats(tile: Draft, width: Extent = :repeat, length: Extent = :repeat) -> Floats {
   require tile.ends.size > 0 and tile.picks.size > 0
   claim result.ends.size == tile.ends.size and result.picks.size == tile.picks.size
   claim every x, end in tile.ends {
-    is_longest_float(line_of(tile.column(end), tile.blank_picks()), result.ends[x])
+    is_longest_float(line_of(tile.column(end), tile.blank_picks()), length, result.ends[x])
   }
 
   claim every y, pick in tile.picks {
-    is_longest_float(line_of(tile.row(pick), tile.blank_ends()), result.picks[y])
+    is_longest_float(line_of(tile.row(pick), tile.blank_ends()), width, result.picks[y])
   }
 
   blank_ends = tile.find_blank_ends()
   blank_picks = tile.find_blank_picks()
   Floats {
-    ends: tile.ends.map(end => longest_float(line_of(tile.column(end), blank_picks))),
-    picks: tile.picks.map(pick => longest_float(line_of(tile.row(pick), blank_ends))),
+    ends: tile.ends.map(end => longest_float(line_of(tile.column(end), blank_picks), length)),
+    picks: tile.picks.map(pick => longest_float(line_of(tile.row(pick), blank_ends), width)),
   }
 }
 

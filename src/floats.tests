@@ -3,9 +3,10 @@ import ./repeat { one_repeat }
 import ./samples { Sketch, draft_of }
 
 // A dot is a crossing with a blank thread.
-fn float_of(picture: Str) -> Float {
+fn float_of(picture: Str, extent: Extent = :repeat) -> Float {
   longest_float(
-    line_of(picture.bytes.map(mark => mark == '|'), picture.bytes.map(mark => mark == '.'))
+    line_of(picture.bytes.map(mark => mark == '|'), picture.bytes.map(mark => mark == '.')),
+    extent,
   )
 }
 
@@ -22,6 +23,20 @@ test "a float runs on over the edge of the repeat" {
 
   floats = measure_floats(draft_of("1 2 3 4", "123 234 134 124", "1 2 3 4"))
   expect floats.ends[0] == float(true, 2, 3) and floats.picks[3] == float(true, 3, 3)
+}
+
+test "along a whole thread, a float stops at the cloth's edge" {
+  expect float_of("||---||", :whole) == float(false, 2, 3)
+  expect float_of("||-||", :whole) == float(true, 0, 2)
+  expect float_of(".||-|-..", :whole) == float(true, 0, 3)
+  expect float_of("-||||||", :whole) == float(true, 1, 6)
+  expect float_of(".||.", :whole) == Float { is_warp_on_top: true, run: none }
+
+  draft = draft_of("1 2 3 4", "134 234 134 124", "1 2 3 4")
+  expect measure_floats(draft, width: :whole).picks[0] == float(true, 2, 2)
+  expect measure_floats(draft, width: :whole).ends[0] == float(true, 2, 3)
+  expect measure_floats(draft, length: :whole).picks[0] == float(true, 2, 3)
+  expect measure_floats(draft, length: :whole).ends[0] == float(true, 2, 2)
 }
 
 test "every blank between the two threads that tie a float down counts in its length" {
@@ -74,6 +89,31 @@ test "every line of up to ten crossings agrees with a walk along the thread" {
       found = longest_float(line)
       expect found.run.map(run => Int(run.length)) == walked_length(line)
       if found.run is some(run) { expect run.start < size }
+    }
+  }
+}
+
+// Tries every length of a whole thread, from the longest down and then from the first on.
+fn float_by_trial(line: [Bool?]) -> Float {
+  for length in reverse 1..line.size + 1 {
+    for start in 0..=line.size - length {
+      for side in [true, false] {
+        if line[start..start + length].has(some(not side)) { continue }
+        if length == line.size { return Float { is_warp_on_top: side, run: none } }
+        return float(side, start, length)
+      }
+    }
+  }
+
+  panic("one crossing is on just one side")
+}
+
+test "every whole thread of up to nine crossings has the first of its longest floats" {
+  crossings: List<Bool?> = [some(true), some(false), none]
+  for size in 1..=9 {
+    for digits in 0..3.pow(size) {
+      line = List.filled_by(size, at => crossings[digits / 3.pow(at) % 3])
+      expect longest_float(line, :whole) == float_by_trial(line)
     }
   }
 }

@@ -23,6 +23,7 @@ pub fn examine(draft: Draft, max_float: Int) -> Findings {
     blanks_repeat(draft, result.tile)
     covers_the_whole_thread(
       line_of(result.tile.column(end), result.tile.blank_picks()),
+      :repeat,
       result.floats.ends[x % result.tile.ends.size],
       draft.column(end),
       draft.blank_picks(),
@@ -35,6 +36,7 @@ pub fn examine(draft: Draft, max_float: Int) -> Findings {
     blanks_repeat(draft, result.tile)
     covers_the_whole_thread(
       line_of(result.tile.row(pick), result.tile.blank_ends()),
+      :repeat,
       result.floats.picks[y % result.tile.picks.size],
       draft.row(pick),
       draft.blank_ends(),

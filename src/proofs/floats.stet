@@ -1,8 +1,16 @@
 part of floats
 
-// `thread` and `blanks` are `line` woven over and over, and perhaps cut short.
-pub proof fn covers_the_whole_thread(line: [Bool?], float: Float, thread: [Bool], blanks: [Bool]) {
-  require line.size > 0, is_longest_float(line, float), blanks.size == thread.size
+// `thread` and `blanks` are `line`. If it's a repeat, it's woven over and over and perhaps cut
+// short.
+pub proof fn covers_the_whole_thread(
+  line: [Bool?],
+  extent: Extent,
+  float: Float,
+  thread: [Bool],
+  blanks: [Bool],
+) {
+  require line.size > 0, is_longest_float(line, extent, float), blanks.size == thread.size
+  require extent == :repeat or thread.size == line.size
   require every at in 0..thread.size {
     line[at % line.size] == if blanks[at] { none } else { some(thread[at]) }
   }
@@ -18,15 +26,26 @@ pub proof fn covers_the_whole_thread(line: [Bool?], float: Float, thread: [Bool]
       }
     }
   } by {
-    no_loose_length_is_longer(line, float, side, from, to)
+    no_loose_length_is_longer(line, extent, float, side, from, to)
   }
 }
 
-proof fn no_loose_length_is_longer(line: [Bool?], float: Float, side: Bool, from: Int, to: Int) {
-  require is_longest_float(line, float)
-  claim if is_loose(line, side, from, to) { float.is_at_least(to - from) }
+proof fn no_loose_length_is_longer(
+  line: [Bool?],
+  extent: Extent,
+  float: Float,
+  side: Bool,
+  from: Int,
+  to: Int,
+) {
+  require is_longest_float(line, extent, float)
+  claim if is_loose(line, extent, side, from, to) { float.is_at_least(to - from) }
 
-  if is_loose(line, side, from, to) {
+  if extent == :whole and is_loose(line, extent, side, from, to) {
+    prove is_unbroken(line, side, from, to)
+  }
+
+  if extent == :repeat and is_loose(line, extent, side, from, to) {
     // Up to one repeat's worth of it can be seen in two repeats side by side.
     start = from % line.size
     length = min(to - from, line.size)
