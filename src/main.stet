@@ -13,12 +13,13 @@ import ./wif_sections { BadDraft }
 
 // Rearranges a WIF weaving draft for a smaller loom, without changing the cloth.
 data Options {
-  draft: cli.File,            // the WIF file to read
-  folder: cli.File,           // where to write the fitted draft and its threading sheet
-  shafts: AtLeastOne,         // how many shafts the loom has
-  pedals: AtLeastOne,         // how many pedals the loom has
-  feet: Feet = 2,             // how many pedals may be pressed at once, 1 or 2
+  draft: cli.File,  // the WIF file to read
+  folder: cli.File,  // where to write the fitted draft and its threading sheet
+  shafts: AtLeastOne,  // how many shafts the loom has
+  pedals: AtLeastOne,  // how many pedals the loom has
+  feet: Feet = 2,  // how many pedals may be pressed at once, 1 or 2
   max_float: AtLeastOne = 7,  // warn of a loose thread that passes more threads than this
+  borders: Bool,  // the draft is a whole piece, so look for its repeat between selvedges and hems
 }
 
 Options is cli.Cli { draft as "DRAFT", folder as "FOLDER" }
@@ -119,11 +120,11 @@ spec fn is_asked_for(fitted: Fitted, options: Options) -> Bool {
     }
 }
 
-spec fn is_sheet_for(fitted: Fitted, max_float: Int, text: Str) -> Bool {
+spec fn is_sheet_for(fitted: Fitted, options: Options, text: Str) -> Bool {
   any threading_sheet(_, shown, findings) returned sheet {
     sheet == text
       and identical(shown, fitted)
-      and identical(findings, report.examine(fitted.draft, max_float))
+      and identical(findings, report.examine(fitted.draft, options.max_float, options.borders))
   }
 }
 
@@ -136,7 +137,7 @@ fn run(options: Options) {
     input == options.draft.path() and any fit(_, _) returned fitted {
       is_asked_for(fitted, options)
         and draft.text == fitted.file
-        and is_sheet_for(fitted, options.max_float, sheet.text)
+        and is_sheet_for(fitted, options, sheet.text)
     }
   }
 
@@ -144,7 +145,9 @@ fn run(options: Options) {
   claim if succeeds { Console.print called }
   claim before Console.print(text) {
     save returned _ and any fit(_, _) returned fitted {
-      text.starts_with(report.summary(fitted, report.examine(fitted.draft, options.max_float)))
+      text.starts_with(
+        report.summary(fitted, report.examine(fitted.draft, options.max_float, options.borders))
+      )
     }
   }
 
@@ -153,7 +156,7 @@ fn run(options: Options) {
   loom = Loom { shafts: options.shafts, pedals: options.pedals, feet: options.feet }
   source = read_source(input)
   fitted = fit_or_explain(source, loom)
-  findings = report.examine(fitted.draft, options.max_float)
+  findings = report.examine(fitted.draft, options.max_float, options.borders)
 
   name = pattern_name(options.draft.setting().path_text())
   draft = Output { path: "{folder}/{name}-fitted.wif", text: fitted.file }

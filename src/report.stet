@@ -1,29 +1,49 @@
 // Tells the weaver how a fit came out, or why there isn't one.
 import unicode
+import ./borders { Part, find_body }
 import ./draft { Draft, End }
 import ./fitting { Fitted }
-import ./floats { Float, Floats, blanks_repeat, covers_the_whole_thread, line_of, measure_floats }
+import ./floats {
+  Extent, Float, Floats, blanks_repeat, covers_the_whole_thread, line_of, measure_floats,
+}
 import ./loom { Loom }
 import ./pedals { TooFewPedals }
 import ./repeat { one_repeat }
 import ./shafts { Group, Rethreaded }
 
-// What was found out about a fitted draft.
-pub data Findings { tile: Draft, floats: Floats, max_float: Int }
+// What was found out about a fitted draft. A direction has a body only if it has borders. Then it
+// has no repeat as a whole, so `tile` and `floats` have all of its threads.
+pub data Findings {
+  tile: Draft,
+  floats: Floats,
+  max_float: Int,
+  warp_body: Part?,
+  weft_body: Part?,
+}
 
-pub fn examine(draft: Draft, max_float: Int) -> Findings {
+table extent_of(body: Part?) -> Extent {
+  none    => :repeat
+  some(_) => :whole
+}
+
+pub fn examine(draft: Draft, max_float: Int, is_whole_piece: Bool = false) -> Findings {
   claim result.max_float == max_float
+  claim result.warp_body == if is_whole_piece { find_body(draft.ends) } else { none }
+  claim result.weft_body == if is_whole_piece { find_body(draft.picks) } else { none }
   claim identical(result.tile, one_repeat(draft))
-  claim result.floats == measure_floats(result.tile)
+  claim result.warp_body is none or result.tile.ends == draft.ends
+  claim result.weft_body is none or result.tile.picks == draft.picks
+  claim result.floats
+    == measure_floats(result.tile, extent_of(result.warp_body), extent_of(result.weft_body))
 
-  // The floats are measured on the repeat, but they hold for every thread of the whole cloth.
+  // The floats are measured on the tile, but they hold for every thread of the whole cloth.
   claim every x, end in draft.ends {
     result.floats.ends[x % result.tile.ends.size].covers(draft.column(end), draft.blank_picks())
   } by {
     blanks_repeat(draft, result.tile)
     covers_the_whole_thread(
       line_of(result.tile.column(end), result.tile.blank_picks()),
-      :repeat,
+      extent_of(result.weft_body),
       result.floats.ends[x % result.tile.ends.size],
       draft.column(end),
       draft.blank_picks(),
@@ -36,7 +56,7 @@ pub fn examine(draft: Draft, max_float: Int) -> Findings {
     blanks_repeat(draft, result.tile)
     covers_the_whole_thread(
       line_of(result.tile.row(pick), result.tile.blank_ends()),
-      :repeat,
+      extent_of(result.warp_body),
       result.floats.picks[y % result.tile.picks.size],
       draft.row(pick),
       draft.blank_ends(),
@@ -44,23 +64,26 @@ pub fn examine(draft: Draft, max_float: Int) -> Findings {
   }
 
   tile = one_repeat(draft)
-  Findings { tile, floats: measure_floats(tile), max_float }
+  warp_body = if is_whole_piece { find_body(draft.ends) } else { none }
+  weft_body = if is_whole_piece { find_body(draft.picks) } else { none }
+  floats = measure_floats(tile, extent_of(warp_body), extent_of(weft_body))
+  Findings { tile, floats, max_float, warp_body, weft_body }
 }
 
 fn needs(draft: Draft) -> Text {
   "{draft.shaft_count.with_noun("shaft", "shafts")} and {draft.pedal_count.with_noun("pedal", "pedals")}"
 }
 
-fn size_of(draft: Draft) -> Text {
-  "{draft.ends.size.with_noun("end", "ends")} by {draft.picks.size.with_noun("pick", "picks")}"
+fn size_of(ends: Int, picks: Int) -> Text {
+  "{ends.with_noun("end", "ends")} by {picks.with_noun("pick", "picks")}"
 }
 
 pub fn summary(fitted: Fitted, findings: Findings) -> Text {
   claim result.ends_with(
     longest_float_line("warp", findings.floats.ends)
-      + float_warning("end", findings.floats.ends, findings.max_float)
+      + float_warning("end", findings.floats.ends, findings.max_float, findings.warp_body)
       + longest_float_line("weft", findings.floats.picks)
-      + float_warning("pick", findings.floats.picks, findings.max_float)
+      + float_warning("pick", findings.floats.picks, findings.max_float, findings.weft_body)
   )
 
   draft = fitted.draft
@@ -74,12 +97,26 @@ pub fn summary(fitted: Fitted, findings: Findings) -> Text {
     text.add("Some ends are on more than one shaft, so they need long-eyed heddles.\n")
   }
 
-  text.add("The cloth is {size_of(draft)}, and its repeat is {size_of(findings.tile)}.\n")
+  repeat = size_of(
+    findings.warp_body?.repeat else findings.tile.ends.size,
+    findings.weft_body?.repeat else findings.tile.picks.size,
+  )
+
+  text.add(
+    "The cloth is {size_of(draft.ends.size, draft.picks.size)}, and its repeat is {repeat}.\n"
+  )
+  if findings.warp_body is some(body) { text.add(body_line("end", body)) }
+  if findings.weft_body is some(body) { text.add(body_line("pick", body)) }
   text.add(longest_float_line("warp", findings.floats.ends))
-  text.add(float_warning("end", findings.floats.ends, findings.max_float))
+  text.add(float_warning("end", findings.floats.ends, findings.max_float, findings.warp_body))
   text.add(longest_float_line("weft", findings.floats.picks))
-  text.add(float_warning("pick", findings.floats.picks, findings.max_float))
+  text.add(float_warning("pick", findings.floats.picks, findings.max_float, findings.weft_body))
   text
+}
+
+fn body_line(thread: Str, body: Part) -> Text {
+  first = body.stretch.from + 1
+  "The body runs from {thread} {first.with_commas()} to {thread} {body.stretch.to.with_commas()}.\n"
 }
 
 // A thread that's never tied down has no length, and is left to the warning.
@@ -95,7 +132,7 @@ fn longest_float_line(side: Str, floats: [Float]) -> Text {
   "The longest {side} float is {longest}.\n"
 }
 
-fn float_warning(thread: Str, floats: [Float], max_float: Int) -> Text {
+fn float_warning(thread: Str, floats: [Float], max_float: Int, body: Part?) -> Text {
   claim result.is_empty() == every float in floats { not float.is_at_least(max_float + 1) }
   claim result.is_empty()
     or result.starts_with(
@@ -108,7 +145,8 @@ fn float_warning(thread: Str, floats: [Float], max_float: Int) -> Text {
   overlong = floats.count(float => float.is_over(max_float))
   if overlong == 0 { return "" }
 
-  threads = overlong.with_noun("{thread} in each repeat floats", "{thread}s in each repeat float")
+  place = if body is none { "in each repeat" } else { "in the cloth" }
+  threads = overlong.with_noun("{thread} {place} floats", "{thread}s {place} float")
   endless = floats.count(float => float.run is none)
   untied = if endless > 0 { ", including {endless} never tied down" } else { "" }
   "Warning: {threads} further than {max_float}{untied}.\n"

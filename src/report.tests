@@ -6,8 +6,8 @@ fn fitted_to(shafts: Int, draft: Draft) -> Fitted {
   fit(read_wif(file_of(draft)), Loom { shafts, pedals: 6 })
 }
 
-fn summary_of(fitted: Fitted, max_float: Int = 7) -> Text {
-  summary(fitted, examine(fitted.draft, max_float))
+fn summary_of(fitted: Fitted, max_float: Int = 7, is_whole_piece: Bool = false) -> Text {
+  summary(fitted, examine(fitted.draft, max_float, is_whole_piece))
 }
 
 test "the longest float is given, though it's on neither the first thread nor the last" {
@@ -32,6 +32,22 @@ test "where no thread is tied down, there's a warning and no length" {
     The cloth is 2 ends by 2 picks, and its repeat is 2 ends by 1 pick.
     Warning: 2 ends in each repeat float further than 7, including 2 never tied down.
     Warning: 1 pick in each repeat floats further than 7, including 1 never tied down.
+
+    """
+}
+
+test "where there are borders, the warning counts the whole cloth's threads" {
+  // Each pick floats past the 1,000 ends of the border, and the body's first.
+  fitted = fitted_to(3, draft_of("3 ".repeat(1000) + "1 2 ".repeat(600), "13 2", "2 1 2 1 2 1 1"))
+  expect summary_of(fitted, max_float: 1, is_whole_piece: true) == """
+    Fitted from 3 shafts to 2 shafts and 2 pedals.
+    The cloth is 2,200 ends by 7 picks, and its repeat is 2 ends by 2 picks.
+    The body runs from end 1,001 to end 2,200.
+    The body runs from pick 1 to pick 6.
+    The longest warp float is 2.
+    Warning: 2,200 ends in the cloth float further than 1.
+    The longest weft float is 1001.
+    Warning: 7 picks in the cloth float further than 1.
 
     """
 }
