@@ -10,6 +10,8 @@ pub data Stretch { from: Size, to: Size } where from < to
 
 pub fn Stretch.size(self) -> Int { @to - @from }
 
+pub fn Stretch.has(self, at: Int) -> Bool { @from <= at < @to }
+
 // A stretch whose first `repeat` threads make all of it, when they're woven over and over.
 pub data Part { stretch: Stretch, repeat: Size }
 

@@ -249,6 +249,50 @@ test "a cord that only the hems tie down has a length" with scenarios {
   })
 }
 
+test "a towel has hems and floating selvedges" with scenarios {
+  with_tool(() => {
+    tabby = "5 6 ".repeat(3)
+    draft = draft_of(
+      "0 {"1 2 3 4 ".repeat(5)}0",
+      "12 23 34 14 13 24",
+      tabby + "1 2 3 4 ".repeat(6) + tabby,
+      :sinking,
+    )
+
+    expect summary_with("--borders --max-float 2", draft) == """
+      Fitted from 4 shafts to 4 shafts and 6 pedals.
+      The cloth is 22 ends by 36 picks, and its repeat is 4 ends by 4 picks.
+      The body runs from end 2 to end 21.
+      The body runs from pick 7 to pick 30.
+      End 1 is a floating selvedge.
+      End 22 is a floating selvedge.
+      The longest warp float is 3.
+      Warning: 5 ends in the cloth float further than 2.
+      The longest weft float is 3.
+      Warning: 12 picks in the cloth float further than 2.
+
+      """
+
+    expect not (read_file("out/piece-threading.txt") else "").contains("never tied down")
+  })
+}
+
+test "a blank end in the body, or within a border, is no floating selvedge" with scenarios {
+  with_tool(() => {
+    draft = draft_of("0 1 2 3 4 ".repeat(4) + "1 2 0 3 4 0", "12 23 34 14", "1 2 3 4 1 2 3 4")
+    expect summary_with("--borders", draft) == """
+      Fitted from 4 shafts to 4 shafts and 4 pedals.
+      The cloth is 26 ends by 8 picks, and its repeat is 5 ends by 4 picks.
+      The body runs from end 1 to end 20.
+      End 26 is a floating selvedge.
+      The longest warp float is 2.
+      Warning: 5 ends in the cloth float further than 7, including 5 never tied down.
+      The longest weft float is 4.
+
+      """
+  })
+}
+
 test "--borders changes no refusal" with scenarios {
   with_tool(() => {
     command = each(

@@ -19,6 +19,7 @@ pub data Findings {
   max_float: Int,
   warp_body: Part?,
   weft_body: Part?,
+  floating_selvedges: List<Int>,
 }
 
 table extent_of(body: Part?) -> Extent {
@@ -30,6 +31,7 @@ pub fn examine(draft: Draft, max_float: Int, is_whole_piece: Bool = false) -> Fi
   claim result.max_float == max_float
   claim result.warp_body == if is_whole_piece { find_body(draft.ends) } else { none }
   claim result.weft_body == if is_whole_piece { find_body(draft.picks) } else { none }
+  claim result.floating_selvedges == find_floating_selvedges(draft, result.warp_body)
   claim identical(result.tile, one_repeat(draft))
   claim result.warp_body is none or result.tile.ends == draft.ends
   claim result.weft_body is none or result.tile.picks == draft.picks
@@ -67,7 +69,37 @@ pub fn examine(draft: Draft, max_float: Int, is_whole_piece: Bool = false) -> Fi
   warp_body = if is_whole_piece { find_body(draft.ends) } else { none }
   weft_body = if is_whole_piece { find_body(draft.picks) } else { none }
   floats = measure_floats(tile, extent_of(warp_body), extent_of(weft_body))
-  Findings { tile, floats, max_float, warp_body, weft_body }
+  floating_selvedges = find_floating_selvedges(draft, warp_body)
+  Findings { tile, floats, max_float, warp_body, weft_body, floating_selvedges }
+}
+
+// A *floating selvedge* is an end that the weaver catches by hand, so it isn't loose.
+fn find_floating_selvedges(draft: Draft, warp_body: Part?) -> List<Int> {
+  claim every x: Int {
+    result.has(x)
+      == (warp_body is some(body)
+        and (x == 0 or x == draft.ends.size - 1)
+        and not body.stretch.from <= x < body.stretch.to
+        and draft.blank_ends().get(x) == some(true))
+  }
+
+  body = warp_body else return []
+  blanks = draft.find_blank_ends()
+  [0, draft.ends.size - 1].filter(x => blanks[x] and not body.stretch.has(x))
+}
+
+// Returns the floats of all the tile's ends but the floating selvedges.
+fn Findings.woven_ends(self) -> List<Float> {
+  claim result == range_list(0, @floats.ends.size)
+    .filter(x => not @floating_selvedges.has(x))
+    .map(x => @floats.ends[x])
+
+  var woven = List<Float>()
+  for x, float in @floats.ends {
+    if not @floating_selvedges.has(x) { woven.push(float) }
+  }
+
+  woven
 }
 
 fn needs(draft: Draft) -> Text {
@@ -81,7 +113,7 @@ fn size_of(ends: Int, picks: Int) -> Text {
 pub fn summary(fitted: Fitted, findings: Findings) -> Text {
   claim result.ends_with(
     longest_float_line("warp", findings.floats.ends)
-      + float_warning("end", findings.floats.ends, findings.max_float, findings.warp_body)
+      + float_warning("end", findings.woven_ends(), findings.max_float, findings.warp_body)
       + longest_float_line("weft", findings.floats.picks)
       + float_warning("pick", findings.floats.picks, findings.max_float, findings.weft_body)
   )
@@ -107,8 +139,12 @@ pub fn summary(fitted: Fitted, findings: Findings) -> Text {
   )
   if findings.warp_body is some(body) { text.add(body_line("end", body)) }
   if findings.weft_body is some(body) { text.add(body_line("pick", body)) }
+  for x in findings.floating_selvedges {
+    text.add("End {(x + 1).with_commas()} is a floating selvedge.\n")
+  }
+
   text.add(longest_float_line("warp", findings.floats.ends))
-  text.add(float_warning("end", findings.floats.ends, findings.max_float, findings.warp_body))
+  text.add(float_warning("end", findings.woven_ends(), findings.max_float, findings.warp_body))
   text.add(longest_float_line("weft", findings.floats.picks))
   text.add(float_warning("pick", findings.floats.picks, findings.max_float, findings.weft_body))
   text

@@ -52,6 +52,19 @@ test "where there are borders, the warning counts the whole cloth's threads" {
     """
 }
 
+test "a last end that never moves is a floating selvedge, but a blank last pick is warned of" {
+  // No pedal moves shaft 3.
+  fitted = fitted_to(3, draft_of("1 2 ".repeat(500) + "3", "1 2", "1 2 1 2 0"))
+  expect summary_of(fitted, is_whole_piece: true).lines()[2..] == [
+    "The body runs from end 1 to end 1,000.",
+    "The body runs from pick 1 to pick 4.",
+    "End 1,001 is a floating selvedge.",
+    "The longest warp float is 2.",
+    "The longest weft float is 2.",
+    "Warning: 1 pick in the cloth floats further than 7, including 1 never tied down.",
+  ]
+}
+
 test "an end on two shafts takes a long-eyed heddle on each" {
   doubled = draft_of("1 2 12 12 2", "1 2", "1 2")
   tight = fitted_to(2, doubled)

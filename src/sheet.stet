@@ -110,7 +110,7 @@ fn colors(draft: Draft) -> Text {
 
 fn long_floats(findings: Findings) -> Text {
   claim every x, float in findings.floats.ends {
-    if float.is_over(findings.max_float) {
+    if float.is_over(findings.max_float) and not findings.floating_selvedges.has(x) {
       result.contains(end_line(x, float, findings.floats.picks.size))
     }
   }
@@ -124,6 +124,7 @@ fn long_floats(findings: Findings) -> Text {
   floats = findings.floats
   var text = ""
   for x, float in floats.ends {
+    if findings.floating_selvedges.has(x) { continue }
     if float.is_over(findings.max_float) { text.add(end_line(x, float, floats.picks.size)) }
   }
 
