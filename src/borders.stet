@@ -117,3 +117,30 @@ pub fn find_body<T: Equal + Copy>(threads: [T]) -> Part? {
 
   if stretch.size() == threads.size { none } else { part_of(threads, stretch) }
 }
+
+// Returns the first border, the body and the last border, without any border that's empty.
+pub fn split<T: Equal>(threads: [T], body: Stretch) -> List<Part> {
+  require body.to <= threads.size
+  claim result.any(part => part.stretch == body)
+
+  // They follow on from each other, from the first thread to the last, and their repeats make them.
+  claim result[0].stretch.from == 0 and result[result.size - 1].stretch.to == threads.size
+  claim every at in 1..result.size { result[at].stretch.from == result[at - 1].stretch.to }
+  claim every part in result {
+    part.stretch.to <= threads.size
+      and repeats_every(threads[part.stretch.from..part.stretch.to], part.repeat)
+      and part.repeat == repeat_length(threads[part.stretch.from..part.stretch.to])
+  }
+
+  var parts = List<Part>()
+  if body.from > 0 {
+    parts.push(part_of(threads, Stretch { from: 0, to: body.from }))
+  }
+
+  parts.push(part_of(threads, body))
+  if body.to < threads.size {
+    parts.push(part_of(threads, Stretch { from: body.to, to: threads.size }))
+  }
+
+  parts
+}

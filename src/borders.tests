@@ -29,6 +29,13 @@ test "a band of another color is a border, though its pedals carry on the twill"
   expect find_body(picks) == part(6, 20, 4)
 }
 
+test "each border is shortened to its own repeat, and an empty one is left out" {
+  expect split("ababa123123123xyz".bytes, Stretch { from: 5, to: 14 })
+    == [part(0, 5, 2), part(5, 14, 3), part(14, 17, 3)]
+  expect split("1212x".bytes, Stretch { from: 0, to: 4 }) == [part(0, 4, 2), part(4, 5, 1)]
+  expect split("x1212".bytes, Stretch { from: 1, to: 5 }) == [part(0, 1, 1), part(1, 5, 2)]
+}
+
 // Tries every stretch, from the longest down and then from the first on.
 fn body_by_trial(threads: [Int]) -> Part? {
   for size in reverse threads.size / 2 + 1..threads.size + 1 {

@@ -109,6 +109,45 @@ pub fn Sketch.draft(self) -> Draft {
   Draft { shaft_count: 6, pedal_count: 6, shed: @shed, ends, picks, tie_up }
 }
 
+pub type BorderSize = Int where 0 <= it <= 5
+
+// A whole piece for a test to generate, whose borders are made of its sketch's own threads.
+pub data Piece { sketch: Sketch, borders: [BorderSize; 4], has_blank_edges: Bool }
+
+// Repeats up to four of the threads, cut short, between borders that are taken from the others.
+fn between_borders<T: Copy>(threads: [T], first: Int, last: Int) -> List<T> {
+  repeat = threads.first_items(4).list()
+  spare = threads.reversed().first_items(2).list().repeat(5)
+  spare.first_items(first).list()
+    + repeat.repeat(3)
+    + repeat.first_items(last).list()
+    + threads.last_items(last).list()
+}
+
+pub fn Piece.draft(self) -> Draft {
+  var draft = @sketch.draft()
+  draft.ends = between_borders(draft.ends, @borders[0], @borders[1])
+  draft.picks = between_borders(draft.picks, @borders[2], @borders[3])
+  if @has_blank_edges {
+    draft.ends.insert(0, End { shafts: [], color: 1 })
+    draft.ends.push(End { shafts: [], color: 1 })
+  }
+
+  draft
+}
+
+// A twill between floating selvedges and tabby hems, with a stripe of color along one side.
+pub fn towel() -> Draft {
+  var draft = draft_of(
+    "0 {"1 2 3 4 ".repeat(4)}1 2 3 4 0",
+    "12 23 34 14 13 24",
+    "5 6 ".repeat(10) + "1 2 3 4 ".repeat(7) + "5 6 5 6 5",
+  )
+
+  for x in 19..22 { draft.ends[x].color = 3 }
+  draft
+}
+
 fn numbered_lines(values: [List<Int>]) -> Text {
   var text = ""
   for at, list in values { text.add("{at + 1}={list.map(n => "{n}").join(",")}\n") }

@@ -1,6 +1,7 @@
 // The threading sheet, a page of plain text to keep beside the loom.
 import printf
 import unicode
+import ./borders { Part, Stretch, split }
 import ./draft { Draft }
 import ./fitting { Fitted }
 import ./floats { Float }
@@ -20,8 +21,8 @@ pub fn threading_sheet(title: Str, fitted: Fitted, findings: Findings) -> Text {
     (printf.replace_control_chars(title), report.summary(fitted, findings)),
     ("SHAFTS", report.shaft_table(draft, fitted.sources)),
     ("TIE-UP", tie_up(draft)),
-    ("THREADING", sequence(:threading, ends, draft.ends.size)),
-    ("TREADLING", sequence(:treadling, picks, draft.picks.size)),
+    ("THREADING", sequence_in_parts(:threading, ends, draft.ends.size, findings.warp_body)),
+    ("TREADLING", sequence_in_parts(:treadling, picks, draft.picks.size, findings.weft_body)),
     ("COLORS", colors(draft)),
     ("LONG FLOATS IN THE REPEAT", long_floats(findings)),
   ]
@@ -52,7 +53,21 @@ table Sequence | verb: Str | noun: Str | thread_label: Str | number_label: Str {
 // An end with its shafts, or a pick with its pedals.
 data Step { numbers: List<Int>, color: Int? }
 
-fn sequence(kind: Sequence, steps: [Step], total: Int) -> Text {
+// `steps` are the tile's, so they're all `total` threads where there's a body.
+fn sequence_in_parts(kind: Sequence, steps: [Step], total: Int, body: Part?) -> Text {
+  stretch = body?.stretch else return sequence(kind, steps, total, before: 0)
+  var texts = List<Text>()
+  for part in split(steps, stretch) {
+    Stretch { from, to } = part.stretch
+    repeat = steps[from..from + part.repeat]
+    texts.push("{kind.thread_label}s {from + 1} to {to}\n{sequence(kind, repeat, to - from, from)}")
+  }
+
+  texts.join("\n")
+}
+
+// `steps` make `total` threads when they're repeated, and the cloth has `before` others first.
+fn sequence(kind: Sequence, steps: [Step], total: Int, before: Int) -> Text {
   times = total / steps.size
   how_often = if times == 1 { "once" } else { "{times} times" }
   left_over = total % steps.size
@@ -68,7 +83,9 @@ fn sequence(kind: Sequence, steps: [Step], total: Int) -> Text {
   for first in 0..steps.size by threads_per_line {
     line = steps[first..].first_items(threads_per_line)
     rows.push([])
-    rows.push(labeled(kind.thread_label, List.filled_by(line.size, at => "{first + at + 1}")))
+    rows.push(
+      labeled(kind.thread_label, List.filled_by(line.size, at => "{before + first + at + 1}"))
+    )
     rows.push(labeled(kind.number_label, line.map(step => joined(step.numbers, "+"))))
     if has_colors {
       rows.push(labeled("Color", line.map(step => if step.color is some(n) { "{n}" } else { "-" })))

@@ -1,12 +1,12 @@
 import ./fitting { fit }
 import ./loom { Loom }
-import ./samples { Number, Sketch, draft_of, file_of, twill_file }
+import ./samples { Number, Piece, Sketch, draft_of, file_of, towel, twill_file }
 import ./wif { read_wif }
 
 fn fitted_from(file: Str) -> Fitted { fit(read_wif(file), Loom { shafts: 6, pedals: 6 }) }
 
-fn sheet_of(fitted: Fitted, max_float: Int = 7) -> Text {
-  threading_sheet("Tweed", fitted, report.examine(fitted.draft, max_float))
+fn sheet_of(fitted: Fitted, max_float: Int = 7, is_whole_piece: Bool = false) -> Text {
+  threading_sheet("Tweed", fitted, report.examine(fitted.draft, max_float, is_whole_piece))
 }
 
 test "a whole sheet" {
@@ -188,6 +188,94 @@ test "following the sheet weaves the fitted draft" (sketch: Sketch) {
 
   expect part_of(sheet, "COLORS", "LONG FLOATS IN THE REPEAT").lines()[1..].map(numbers_in)
     == yarns.filter(yarn => yarn[1] + yarn[2] > 0)
+}
+
+test "a towel is threaded and woven a part at a time" {
+  sheet = sheet_of(fitted_from(file_of(towel())), is_whole_piece: true)
+  expect part_of(sheet, "THREADING", "COLORS") == """
+    Ends 1 to 1
+    Thread this end once.
+    A dash means no shaft.
+
+    End    1
+    Shaft  -
+
+    Ends 2 to 19
+    Thread these 4 ends 4 times, and then the first 2 again.
+
+    End    2  3  4  5
+    Shaft  1  2  3  4
+
+    Ends 20 to 22
+    Thread these 3 ends once.
+    A dash means no shaft.
+
+    End    20  21  22
+    Shaft   3   4   -
+    Color   3   3   3
+
+    TREADLING
+    Picks 1 to 20
+    Weave these 2 picks 10 times.
+
+    Pick   1  2
+    Pedal  5  6
+
+    Picks 21 to 48
+    Weave these 4 picks 7 times.
+
+    Pick   21  22  23  24
+    Pedal   1   2   3   4
+
+    Picks 49 to 53
+    Weave these 2 picks 2 times, and then the first 1 again.
+
+    Pick   49  50
+    Pedal   5   6
+
+    """
+}
+
+// Follows a threading or a treadling that may come in parts, and checks its threads' numbers.
+fn follow_parts(text: Str, thread: Str, label: Str) -> List<(List<Int>, Int?)> {
+  if not text.starts_with("{thread}s ") { return follow(text, label) }
+
+  var threads = List<(List<Int>, Int?)>()
+  for part in text.split_text("{thread}s ").list()[1..] {
+    (heading, some(rest)) = part.cut('\n') else panic("a part has more than its heading")
+    first = threads.size + 1
+    threads.append(follow(rest, label))
+    expect heading == "{first} to {threads.size}" and first <= threads.size
+
+    numbers = rest.lines().filter_map(line => line.strip_prefix(thread)).flat_map(numbers_in)
+    expect numbers == List.filled_by(numbers.size, at => first + at)
+  }
+
+  threads
+}
+
+test "following the sheet's borders and body weaves the fitted draft" (piece: Piece) {
+  fitted = fitted_from(file_of(piece.draft())) catch _ { return }
+  sheet = sheet_of(fitted, is_whole_piece: true)
+  threading = part_of(sheet, "THREADING", "TREADLING")
+  treadling = part_of(sheet, "TREADLING", "COLORS")
+  expect follow_parts(threading, "End", "Shaft")
+    == fitted.draft.ends.map(end => (end.shafts, end.color))
+  expect follow_parts(treadling, "Pick", "Pedal")
+    == fitted.draft.picks.map(pick => (pick.pedals, pick.color))
+
+  // What has no borders is as it is without the option, and so are the heddles and the yarn.
+  plain = sheet_of(fitted)
+  expect (threading == part_of(plain, "THREADING", "TREADLING"))
+    == not sheet.contains("runs from end")
+  expect (treadling == part_of(plain, "TREADLING", "COLORS"))
+    == not sheet.contains("runs from pick")
+  expect part_of(sheet, "SHAFTS", "THREADING") == part_of(plain, "SHAFTS", "THREADING")
+  expect yarn_table(sheet) == yarn_table(plain)
+}
+
+fn yarn_table(sheet: Str) -> Str {
+  (sheet.cut_text("\nCOLORS\n").1 else "").cut_text("\nLONG FLOATS").0
 }
 
 // Works out a thread's line on the sheet by walking from each thread that ties it down to the next,
