@@ -13,7 +13,13 @@ pub fn Stretch.size(self) -> Int { @to - @from }
 pub fn Stretch.has(self, at: Int) -> Bool { @from <= at < @to }
 
 // A stretch whose first `repeat` threads make all of it, when they're woven over and over.
-pub data Part { stretch: Stretch, repeat: Size }
+pub data Part { stretch: Stretch, repeat: Size } where repeat >= 1
+
+// Returns the thread that's in the same place in the first repeat, or `at` if it's outside the
+// part.
+pub fn Part.in_first_repeat(self, at: Int) -> Int {
+  if @stretch.has(at) { @stretch.from + (at - @stretch.from) % @repeat } else { at }
+}
 
 // These are more than half of the threads, and their first `length` make them all, twice in full.
 pub spec fn could_be_body<T: Equal + Exact>(threads: [T], from: Int, to: Int, length: Int) -> Bool {

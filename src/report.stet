@@ -65,6 +65,15 @@ pub fn examine(draft: Draft, max_float: Int, is_whole_piece: Bool = false) -> Fi
     )
   }
 
+  // So the sheet need only list the floats of a body's first repeat.
+  claim if result.warp_body is some(body) {
+    every x, float in result.floats.ends { float == result.floats.ends[body.in_first_repeat(x)] }
+  }
+
+  claim if result.weft_body is some(body) {
+    every y, float in result.floats.picks { float == result.floats.picks[body.in_first_repeat(y)] }
+  }
+
   tile = one_repeat(draft)
   warp_body = if is_whole_piece { find_body(draft.ends) } else { none }
   weft_body = if is_whole_piece { find_body(draft.picks) } else { none }

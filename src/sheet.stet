@@ -17,6 +17,8 @@ pub fn threading_sheet(title: Str, fitted: Fitted, findings: Findings) -> Text {
   tile = findings.tile
   ends = tile.ends.map(end => Step { numbers: end.shafts, color: end.color })
   picks = tile.picks.map(pick => Step { numbers: pick.pedals, color: pick.color })
+  has_borders = findings.warp_body is not none or findings.weft_body is not none
+  and_borders = if has_borders { " AND THE BORDERS" } else { "" }
   parts = [
     (printf.replace_control_chars(title), report.summary(fitted, findings)),
     ("SHAFTS", report.shaft_table(draft, fitted.sources)),
@@ -24,7 +26,7 @@ pub fn threading_sheet(title: Str, fitted: Fitted, findings: Findings) -> Text {
     ("THREADING", sequence_in_parts(:threading, ends, draft.ends.size, findings.warp_body)),
     ("TREADLING", sequence_in_parts(:treadling, picks, draft.picks.size, findings.weft_body)),
     ("COLORS", colors(draft)),
-    ("LONG FLOATS IN THE REPEAT", long_floats(findings)),
+    ("LONG FLOATS IN THE REPEAT{and_borders}", long_floats(findings)),
   ]
 
   parts
@@ -127,13 +129,15 @@ fn colors(draft: Draft) -> Text {
 
 fn long_floats(findings: Findings) -> Text {
   claim every x, float in findings.floats.ends {
-    if float.is_over(findings.max_float) and not findings.floating_selvedges.has(x) {
+    if float.is_over(findings.max_float)
+        and is_listed(x, findings.warp_body)
+        and not findings.floating_selvedges.has(x) {
       result.contains(end_line(x, float, findings.floats.picks.size))
     }
   }
 
   claim every y, float in findings.floats.picks {
-    if float.is_over(findings.max_float) {
+    if float.is_over(findings.max_float) and is_listed(y, findings.weft_body) {
       result.contains(pick_line(y, float, findings.floats.ends.size))
     }
   }
@@ -141,15 +145,30 @@ fn long_floats(findings: Findings) -> Text {
   floats = findings.floats
   var text = ""
   for x, float in floats.ends {
-    if findings.floating_selvedges.has(x) { continue }
+    if not is_listed(x, findings.warp_body) or findings.floating_selvedges.has(x) { continue }
     if float.is_over(findings.max_float) { text.add(end_line(x, float, floats.picks.size)) }
   }
 
+  text.add(repeat_note("end", floats.ends, findings.max_float, findings.warp_body))
   for y, float in floats.picks {
+    if not is_listed(y, findings.weft_body) { continue }
     if float.is_over(findings.max_float) { text.add(pick_line(y, float, floats.ends.size)) }
   }
 
+  text.add(repeat_note("pick", floats.picks, findings.max_float, findings.weft_body))
   text
+}
+
+// All the tile's threads are listed, except those of a body's later repeats.
+fn is_listed(at: Int, body: Part?) -> Bool {
+  if body is some(part) { part.in_first_repeat(at) == at } else { true }
+}
+
+fn repeat_note(thread: Str, floats: [Float], max_float: Int, body: Part?) -> Text {
+  Part { stretch, repeat } = body else return ""
+  if not floats[stretch.from..stretch.to].any(float => float.is_over(max_float)) { return "" }
+
+  "The floats on the body's {thread}s come again in every repeat of {repeat.with_noun(thread)}.\n"
 }
 
 fn end_line(x: Int, float: Float, picks: Int) -> Text {
@@ -171,7 +190,7 @@ spec fn states_length(line: Str, float: Float, crossed: Str) -> Bool {
   }
 }
 
-// `crossed` is what the other threads are called, and the repeat has `count` of them.
+// `crossed` is what the other threads are called, and the tile has `count` of them.
 fn describe(float: Float, is_on_face: Bool, crossed: Str, count: Int) -> Text {
   side = if is_on_face { "over" } else { "under" }
   run = float.run else return "lies {side} every {crossed}, and is never tied down"

@@ -1,5 +1,7 @@
+import ./borders { find_body }
 import ./fitting { fit }
 import ./loom { Loom }
+import ./repeat { repeat_length }
 import ./samples { Number, Piece, Sketch, draft_of, file_of, towel, twill_file }
 import ./wif { read_wif }
 
@@ -344,4 +346,141 @@ test "the sheet lists just the long floats of the cloth that was sent" (
 
   listed = sheet_of(fitted, max_float).cut_text("\nLONG FLOATS IN THE REPEAT\n").1 else ""
   expect listed == expected
+}
+
+test "a towel's list has the floats of its borders and of the body's first repeat" {
+  // With a wider stripe, end 19 is in the border. It's on the same shaft as end 3.
+  var draft = towel()
+  draft.ends[18].color = 3
+  sheet = sheet_of(fitted_from(file_of(draft)), max_float: 2, is_whole_piece: true)
+  expect sheet.cut_text("\nLONG FLOATS IN THE REPEAT AND THE BORDERS\n").1 == """
+    End 3 floats over 3 picks, from 20 to 22.
+    End 19 floats over 3 picks, from 20 to 22.
+    The floats on the body's ends come again in every repeat of 4 ends.
+    Pick 21 floats under 3 ends, from 1 to 3.
+    Pick 23 floats over 3 ends, from 1 to 3.
+    The floats on the body's picks come again in every repeat of 4 picks.
+
+    """
+}
+
+// Works out a thread's line by trying every length of it, between the cloth's edges.
+fn tried_line(
+  thread: Str,
+  is_on_face: [Bool],
+  blanks: [Bool],
+  crossed: Str,
+  max_float: Int,
+) -> Text {
+  size = is_on_face.size
+  for length in reverse 1..size + 1 {
+    for start in 0..=size - length {
+      var sides = Set<Text>()
+      for at in start..start + length {
+        if not blanks[at] {
+          sides.add(if is_on_face[at] { "over" } else { "under" })
+        }
+      }
+
+      [side] = sides.keys() else continue
+      if length == size {
+        return "{thread} lies {side} every {crossed}, and is never tied down.\n"
+      }
+
+      if length <= max_float { return "" }
+      return "{thread} floats {side} {length} {crossed}s, from {start + 1} to {start + length}.\n"
+    }
+  }
+
+  panic("some thread isn't blank")
+}
+
+// The ends or the picks of a whole cloth. `faces` says where each lies over the threads it crosses.
+data Direction {
+  noun: Text,
+  label: Text,
+  faces: List<List<Bool>>,
+  blanks: List<Bool>,
+  repeat: Int,
+  body: Part?,
+}
+
+// Returns one direction's lines in the list of long floats, and its warning.
+fn modeled_floats(own: Direction, other: Direction, max_float: Int) -> (Text, Text) {
+  var listed = "", overlong = 0, endless = 0, note = ""
+  for at, faces in own.faces.first_items(own.repeat) {
+    thread = "{own.label} {at + 1}"
+    line = if other.body is none {
+      walked_line(
+        thread,
+        faces[..other.repeat],
+        other.blanks[..other.repeat],
+        other.noun,
+        max_float,
+      )
+    } else {
+      tried_line(thread, faces, other.blanks, other.noun, max_float)
+    }
+
+    if line.is_empty() { continue }
+    var is_later_repeat = false
+    if own.body is some(body) {
+      if body.stretch.from <= at < body.stretch.to {
+        is_later_repeat = at >= body.stretch.from + body.repeat
+        note = "The floats on the body's {own.noun}s come again in every repeat of {body.repeat.with_noun(own.noun)}.\n"
+      } else if own.noun == "end" and own.blanks[at] and (at == 0 or at == own.faces.size - 1) {
+        continue
+      }
+    }
+
+    overlong += 1
+    if line.contains("never") { endless += 1 }
+    if not is_later_repeat { listed.add(line) }
+  }
+
+  if overlong == 0 { return ("", "") }
+
+  place = if own.body is none { "each repeat" } else { "the cloth" }
+  verb = if overlong == 1 { "floats" } else { "float" }
+  untied = if endless == 0 { "" } else { ", including {endless} never tied down" }
+  (
+    listed + note,
+    "Warning: {overlong.with_noun(own.noun)} in {place} {verb} further than {max_float}{untied}.",
+  )
+}
+
+test "a whole piece's warnings and list have just the long floats of the cloth that was sent" (
+  piece: Piece,
+  max_float: Number,
+) {
+  sent = piece.draft()
+  fitted = fitted_from(file_of(sent)) catch _ { return }
+  rows = sent.picks.map(pick => sent.row(pick))
+  columns = List.filled_by(sent.ends.size, x => rows.map(row => row[x]))
+  when_moved = sent.shed == :rising
+  warp = Direction {
+    noun: "end",
+    label: "End",
+    faces: columns,
+    blanks: columns.map(column => not column.has(when_moved)),
+    repeat: repeat_length(fitted.draft.ends),
+    body: find_body(fitted.draft.ends),
+  }
+
+  weft = Direction {
+    noun: "pick",
+    label: "Pick",
+    faces: rows.map(row => row.map(is_warp => not is_warp)),
+    blanks: rows.map(row => not row.has(when_moved)),
+    repeat: repeat_length(fitted.draft.picks),
+    body: find_body(fitted.draft.picks),
+  }
+
+  (ends, end_warning) = modeled_floats(warp, weft, max_float)
+  (picks, pick_warning) = modeled_floats(weft, warp, max_float)
+  sheet = sheet_of(fitted, max_float, is_whole_piece: true)
+  expect sheet.lines().filter(line => line.starts_with("Warning")).join("")
+    == end_warning + pick_warning
+  expect ((sheet.cut_text("\nLONG FLOATS").1 else "").cut('\n').1 else "") == ends + picks
+  if warp.body is none and weft.body is none { expect sheet == sheet_of(fitted, max_float) }
 }
