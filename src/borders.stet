@@ -18,6 +18,12 @@ pub data Part { stretch: Stretch, repeat: Size } where repeat >= 1
 // Returns the thread that's in the same place in the first repeat, or `at` if it's outside the
 // part.
 pub fn Part.in_first_repeat(self, at: Int) -> Int {
+  claim if @stretch.has(at) {
+    @stretch.from <= result < @stretch.from + @repeat
+  } else {
+    result == at
+  }
+
   if @stretch.has(at) { @stretch.from + (at - @stretch.from) % @repeat } else { at }
 }
 

@@ -29,6 +29,14 @@ pub fn threading_sheet(title: Str, fitted: Fitted, findings: Findings) -> Text {
     ("LONG FLOATS IN THE REPEAT{and_borders}", long_floats(findings)),
   ]
 
+  page_of(parts)
+}
+
+// Gives each body under its heading, and leaves out a heading that has none.
+fn page_of(parts: [(Text, Text)]) -> Text {
+  claim every part in parts { result.contains(part.1) }
+  claim if parts.last() is some(last) { result.ends_with(last.1) }
+
   parts
     .filter(((_, body)) => not body.is_empty())
     .map(((heading, body)) => "{heading}\n{body}")
@@ -161,6 +169,9 @@ fn long_floats(findings: Findings) -> Text {
 
 // All the tile's threads are listed, except those of a body's later repeats.
 fn is_listed(at: Int, body: Part?) -> Bool {
+  claim result
+    == not (body is some(part) and part.stretch.from + part.repeat <= at < part.stretch.to)
+
   if body is some(part) { part.in_first_repeat(at) == at } else { true }
 }
 
