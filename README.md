@@ -33,12 +33,48 @@ Drafts are read by Python's configparser, in a sandbox, so keep the out/ folder 
   if its own check failed.
 - A draft of 2,000 ends by 2,000 picks takes about half a second, and one of 10,000 by 10,000 ten.
 
+## Selvedges, borders and hems
+A draft with edges has no repeat as a whole. `--borders` says that it's a whole piece, and finds the
+repeat in its body. This towel is a herringbone between selvedges and tabby hems.
+
+    $ out/loomfit examples/towel.wif fitted --shafts 4 --pedals 6 --borders
+    Fitted from 8 shafts to 4 shafts and 6 pedals.
+    The cloth is 66 ends by 40 picks, and its repeat is 16 ends by 4 picks.
+    The body runs from end 10 to end 57.
+    The body runs from pick 9 to pick 32.
+    End 1 is a floating selvedge.
+    End 66 is a floating selvedge.
+    The longest warp float is 3.
+    The longest weft float is 3.
+    Wrote fitted/towel-fitted.wif and fitted/towel-threading.txt.
+
+The sheet then gives each part in turn, shortened to its own repeat. Its treadling begins:
+
+    Picks 1 to 8
+    Weave these 2 picks 4 times.
+
+    Pick   1  2
+    Pedal  5  6
+    Color  2  2
+
+    Picks 9 to 32
+    Weave these 4 picks 6 times.
+
+- The body is the longest stretch of ends, or of picks, that has a repeat, colors included. It needs
+  more than half of the threads. A direction with no borders is treated as it is without the option.
+- Where there are borders, floats are measured through the joins, and stop at the cloth's edge. The
+  warning counts the whole cloth's threads, and the sheet lists the borders' and the first repeat's.
+- A blank first or last end in a border is a floating selvedge, and gets no warning.
+- The fitted draft is the same file with and without the option, and takes about as long.
+
 ## What could surprise you
 - **It replaces files without asking.** Fitting tweed.wif replaces any tweed-fitted.wif and
   tweed-threading.txt in the folder, even another pattern's, or one that you edited.
-- **Floats are measured on the shortest repeat,** and not where the whole draft meets itself. Pedals
-  1 1 1 1 2 1 1 1 1 2 1 1 1 1 repeat after 5 picks, with a float of 4. If you weave all 14 twice
-  over, you get a float of 8 at the join, with no warning.
+- **Floats are measured on the shortest repeat,** or between the edges where there are borders, and
+  not where the whole draft meets itself. Pedals 1 1 1 1 2 1 1 1 1 2 1 1 1 1 repeat after 5 picks,
+  with a float of 4. If you weave all 14 twice over, you get a float of 8 at the join, with no warning.
+- **`--borders` looks for only one body each way,** so a sampler of many patterns may get none. And
+  a border is shortened only if all of it repeats, so a floating selvedge may keep it at full length.
 - **An end that never moves gets no shaft,** even if you have some to spare. If it's a real thread,
   it will then lie in the middle of the shed.
 - **Only shafts that always move together are combined.** A draft that "needs 4 shafts" might go on 3
@@ -64,17 +100,25 @@ it has passed.
 
 **Proved.** These start from the drafts as they were read, so none of them shows that reading is right.
 - The draft that's saved is a checked fit of the file that you named, to the loom that you gave. The
-  sheet and the printed summary are made from that same fit, with your `--max-float`.
+  sheet and the printed summary are made from that same fit, with your `--max-float` and `--borders`.
 - The repeat, woven over and over, gives every end and pick of the fitted draft, and no shorter one
   that comes twice in full does. That its size is printed rightly is only tested.
-- The float that's measured for each thread of the repeat is its longest, on either side of the
-  cloth, counting those that run over the repeat's edge or past blanks. No loose length anywhere in
-  the whole cloth is longer than is measured for its thread, whether each blank is a thread or a gap.
+- With `--borders`, the body is the longest stretch with a repeat, and the first of equals. A
+  direction has borders just when that's more than half of its threads, and not all. Border, body and
+  border follow on from the first thread to the last, and each one's repeat makes all of it. The
+  floating selvedges are just the blank first and last ends that are in a border. That the summary
+  and the sheet print these rightly is only tested.
+- The float that's measured for each thread is its longest, on either side of the cloth, counting
+  those that run past blanks, and over the repeat's edge or through a border's join. No loose length
+  anywhere in the whole cloth is longer than is measured for its thread, whether each blank is a
+  thread or a gap.
 - "The longest warp float is ..." gives the longest on any end that's ever tied down, and likewise
-  for the weft. There's a warning just when some thread is over the limit or never tied down, and it
-  says how many in the repeat are. Every run that succeeds prints this summary.
-- The sheet has that summary too, and a line for each of those threads, with its float's length.
-  The side and the place that the line gives are only tested.
+  for the weft. There's a warning just when some thread other than a floating selvedge is over the
+  limit or never tied down. It says how many are, in the repeat or, where there are borders, in the
+  cloth. Every run that succeeds prints this summary.
+- The sheet has that summary too, and a line for each of those threads, with its float's length. It
+  may leave out a body's later repeats, which have the same floats as its first. That it lists no
+  others, and the side and the place that a line gives, are only tested.
 - Heddles are counted on every shaft that an end is on. That the sheet shows those counts, for the
   whole cloth, is only tested.
 - No file is replaced or removed until the system has said that it isn't the draft being read. That
@@ -96,7 +140,8 @@ it has passed.
   Refusals for pedals are compared with trying every tie-up, on four shafts. That leaves out a search
   that gives up.
 - The sheet's tie-up, threading, treadling and colors. A test follows them as a weaver would, on
-  generated drafts, and has to get the fitted draft.
+  generated drafts with and without borders, and has to get the fitted draft.
+- That `--borders` changes neither the fitted draft nor any refusal.
 - The other messages, the exit codes, and the defaults of two feet and a float of 7.
 - That a crash, or two runs at once, can't leave a sheet beside the wrong draft.
 
