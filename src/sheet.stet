@@ -32,14 +32,14 @@ pub fn threading_sheet(title: Str, fitted: Fitted, findings: Findings) -> Text {
   page_of(parts)
 }
 
-// Gives each body under its heading, and leaves out a heading that has none.
+// Gives each text under its heading, and leaves out a heading whose text is empty.
 fn page_of(parts: [(Text, Text)]) -> Text {
   claim every part in parts { result.contains(part.1) }
   claim if parts.last() is some(last) { result.ends_with(last.1) }
 
   parts
-    .filter(((_, body)) => not body.is_empty())
-    .map(((heading, body)) => "{heading}\n{body}")
+    .filter(((_, text)) => not text.is_empty())
+    .map(((heading, text)) => "{heading}\n{text}")
     .join("\n")
 }
 
