@@ -2,7 +2,7 @@
 // of it, such as a selvedge or a hem.
 part proofs/borders
 
-import ./matches { agree, match_for, matches_with }
+import ./matches { match_for, matches_with }
 import ./repeat { repeat_length, repeats_every, repeats_if_it_matches_itself }
 
 // The threads from `from` up to `to`.

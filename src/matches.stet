@@ -28,11 +28,7 @@ pub fn matches_with_start<T: Equal>(threads: [T]) -> List<Size> {
     invariant every earlier in 0..at { match_for(threads, 0, earlier, lengths[earlier]) }
 
     var length = if at < to { min(Int(lengths[at - from]), to - at) } else { 0 }
-    while at + length < threads.size and threads[length] == threads[at + length] {
-      invariant agree(threads, 0, at, length)
-
-      length += 1
-    }
+    while at + length < threads.size and threads[length] == threads[at + length] { length += 1 }
 
     lengths[at] = length
     if at + length > to { (from, to) = (at, at + length) }

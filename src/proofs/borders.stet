@@ -16,13 +16,7 @@ proof fn repeats_if_shifted<T: Equal + Exact>(threads: [T], from: Int, to: Int, 
   require 0 <= from <= to <= threads.size, 1 <= length <= to - from
   claim repeats_every(threads[from..to], length) == is_shifted(threads, from, to, length)
 
-  stretch = threads[from..to]
-  repeats_if_it_matches_itself(stretch, length)
-  if agree(stretch, 0, length, stretch.size - length) {
-    prove every at in from..to - length { threads[at] == threads[at + length] } by {
-      prove stretch[at - from] == stretch[length + (at - from)]
-    }
-  }
+  repeats_if_it_matches_itself(threads[from..to], length)
 }
 
 // The stretch that a twin gives has the repeat, and takes in every other that has that twin.
@@ -54,19 +48,5 @@ proof fn widest_with_twin<T: Equal + Exact>(
     }
   } by {
     repeats_if_shifted(threads, from, to, length)
-  }
-
-  if apart > 0 and end - start >= 2 * apart {
-    prove every at in start..end - apart { threads[at] == threads[at + apart] } by {
-      first = min(middle, twin)
-      if at >= first {
-        prove threads[middle + (at - first)] == threads[twin + (at - first)]
-      } else {
-        prove threads.reversed()[threads.size - 1 - middle + (first - at)]
-          == threads.reversed()[threads.size - 1 - twin + (first - at)]
-      }
-    }
-
-    repeats_if_shifted(threads, start, end, apart)
   }
 }
