@@ -1,7 +1,10 @@
 # Notes
 
 ## Open questions
-None.
+- When `--shed` changes the shed, may a floating selvedge or an empty dent stay on no shaft, and a
+  spacer on no pedal? Read back, each would then lie on the other side of the cloth, which rule 1 and
+  SPEC.md forbid. So for now they take a shaft or a pedal, and a four-shaft towel with floating
+  selvedges needs five shafts.
 
 ## Rules that must always hold
 1. The fitted draft is my cloth: read back, it has the same thread on top and the same colors at
@@ -10,7 +13,7 @@ None.
    have.
 3. A loose thread is never reported shorter than it is, even where it runs over the edge of the
    repeat, and whether a blank is a thread or a gap. With `--borders`, that holds in a border, in the
-   body and across a join.
+   body and across a join. With `--shed`, it holds for the blanks of both drafts, sent and fitted.
 4. Weaving the repeat over and over gives the whole pattern. Where there are borders, then border,
    body and border, followed as the sheet gives them, make every end and pick of the fitted draft, in
    order and in its color.
@@ -19,6 +22,8 @@ None.
 7. A draft is the same cloth with or without its private sections, and with or without shades after
    its colors' numbers.
 8. The fitted draft is the same file with and without `--borders`, and so is any refusal.
+9. With `--shed`, I'm never handed a draft or a sheet for the other shed.
+10. If the draft has that shed already, `--shed` changes no file and no message.
 
 ## Reading a draft
 - A file is UTF-16 if it has that byte-order mark, or else UTF-8 if it can be, or else Windows-1252.
@@ -46,7 +51,7 @@ None.
   color the same three numbers. The fitted draft keeps the line as it was written.
 
 ## Fitting
-- The shed stays as the draft has it, rising or sinking.
+- The shed is the one that `--shed` gives, or else the draft's own.
 - An end that never moves is put on no shaft, even if some are spare. A pick that moves nothing has
   no pedal.
 - Only shafts that always move together are combined. An end is left on several shafts only if the
@@ -60,6 +65,18 @@ None.
 - A draft in which no end ever moves is refused.
 - The fitted draft is UTF-8 and always has a tie-up and a treadling. It keeps the title, notes,
   colors, symbols, spacing and thickness, and drops private and unknown sections.
+
+## Changing the shed
+- Each pick moves just the ends that it left alone. Shafts, pedals and feet are counted after that, so
+  a draft may need more or fewer than with its own shed.
+- Ends that never moved share a shaft that every pick moves, and picks that moved nothing now move
+  every end. That shaft or pedal comes last if they had none, and its old shafts are given as "none".
+  An end that always moved gets no shaft, and a pick that moved every end gets no pedal.
+- Ends stay on several shafts only if that threading can weave the cloth with the new shed too.
+- A draft in which no end ever moves is still refused, and so is one in which none would.
+- A thread is blank if it's blank in either draft, sent or fitted. But only an end with no shaft in the
+  fitted draft can be a floating selvedge. One that was given a shaft is warned of as never tied down.
+- The summary's second line says that the shed was changed, ahead of those on feet and heddles.
 
 ## Repeats and floats
 - The repeat is the shortest run of fitted ends, or of picks, with their colors, that makes the
