@@ -1,7 +1,9 @@
-// Threads a draft onto fewer shafts, by combining the ones that always move together.
-import ./draft { Draft, End }
+// Threads a draft onto fewer shafts, by combining the ones that always move together. Which ends
+// have to move depends on the shed, so this is also where a draft's shed is changed.
+import ./draft { Draft, End, Shed }
 
 // Shafts of the old draft that act on an end as one: the group moves when any of them does.
+// The empty group stands for no shaft.
 pub type Group = List<Int>
 
 pub data Rethreaded {
@@ -12,23 +14,40 @@ pub data Rethreaded {
 // Puts each end on one shaft, which takes one shaft for each way that an end moves. If the draft
 // has ends on several shafts, leaving them so may take fewer. But that needs long-eyed heddles, so
 // it's only done when the loom is short of shafts.
-pub fn combine_shafts(draft: Draft, available: Int) -> Rethreaded {
-  single = rethread(draft, end => [end.shafts])
+pub fn combine_shafts(draft: Draft, available: Int, wanted: Shed? = none) -> Rethreaded {
+  shed = wanted else draft.shed
+  single = rethread(draft, shed, end => [end.shafts])
   if single.draft.shaft_count <= available { return single }
 
-  several = rethread(draft, end => end.shafts.map(shaft => [shaft]))
-  if several.draft.shaft_count < single.draft.shaft_count { several } else { single }
+  several = rethread(draft, shed, separate_shafts)
+  if several.draft.shaft_count >= single.draft.shaft_count { return single }
+
+  // With the other shed, an end may have to move when each of its shafts has an end that mustn't.
+  if shed == draft.shed or several.draft.weaves_same_cloth_as(draft) { several } else { single }
+}
+
+fn separate_shafts(end: End) -> List<Group> {
+  if end.shafts.is_empty() { [end.shafts] } else { end.shafts.map(shaft => [shaft]) }
 }
 
 // Gives a shaft to each way that a group moves, in the order of the old shafts. A group that never
-// moves gets none. The treadling stays as it is.
-fn rethread(draft: Draft, groups_of: fn(End) -> List<Group>) -> Rethreaded {
-  groups = Set.of(draft.ends.flat_map(groups_of)).keys().sorted()
-  sheds = Set.of(draft.picks.map(pick => pick.pedals)).map(pedals => draft.shafts_moved_by(pedals))
+// moves with this shed gets none. With the draft's own shed, the treadling stays as it is.
+fn rethread(draft: Draft, shed: Shed, groups_of: fn(End) -> List<Group>) -> Rethreaded {
+  groups = in_old_order(draft.ends.flat_map(groups_of))
+  presses = in_old_order(draft.picks.map(pick => pick.pedals))
+  moved_by_press = presses.map(pedals => draft.shafts_moved_by(pedals))
+  linked = if shed == draft.shed { none } else { some(linked_shafts(draft.ends, groups_of)) }
 
   var by_movement = Map<List<Bool>, List<Group>>()
   for group in groups {
-    movement = sheds.map(moved => group.any(shaft => moved.has(shaft)))
+    movement = if linked is some(by_group) {
+      // With the other shed, a group moves when all of its ends were left alone.
+      shafts = by_group.get(group) else panic("every group has an end")
+      moved_by_press.map(moved => not shafts.any(shaft => moved.has(shaft)))
+    } else {
+      moved_by_press.map(moved => group.any(shaft => moved.has(shaft)))
+    }
+
     if movement.has(true) { by_movement.get_or_insert(movement, []).push(group) }
   }
 
@@ -44,10 +63,30 @@ fn rethread(draft: Draft, groups_of: fn(End) -> List<Group>) -> Rethreaded {
     ends.push(End { ..end, shafts: shafts.keys().sorted() })
   }
 
-  Rethreaded {
-    draft: Draft { ..draft, shaft_count: sources.size, ends, tie_up: retie(draft, sources) },
-    sources,
+  var threaded = Draft { ..draft, shaft_count: sources.size, shed, ends }
+  if shed == draft.shed {
+    threaded.tie_up = retie(draft, sources)
+  } else {
+    tie_each_press(edit threaded, presses, by_movement.keys())
   }
+
+  Rethreaded { draft: threaded, sources }
+}
+
+// Returns each list of shafts, or of pedals, once. The empty one is last, so that giving it a
+// number doesn't change the others'.
+fn in_old_order(lists: [List<Int>]) -> List<List<Int>> {
+  Set.of(lists).keys().sorted_by(list => (list.is_empty(), list[..]))
+}
+
+// Returns, for each group, the old shafts that move any of its ends.
+fn linked_shafts(ends: [End], groups_of: fn(End) -> List<Group>) -> Map<Group, Set<Int>> {
+  var linked = Map<Group, Set<Int>>()
+  for end in ends {
+    for group in groups_of(end) { linked.get_or_insert(group, Set()).extend(end.shafts) }
+  }
+
+  linked
 }
 
 // A new shaft's groups all move in the same picks, so it can follow the first of them.
@@ -64,4 +103,22 @@ fn retie(draft: Draft, sources: [List<Group>]) -> Map<Int, List<Int>> {
   }
 
   tie_up
+}
+
+// Two pedals leave alone only what both do, so they can't be retied one by one for the other shed.
+// Each press gets a pedal instead. `movements` says, for each shaft, which of the presses move it.
+fn tie_each_press(edit draft: Draft, presses: [List<Int>], movements: [List<Bool>]) {
+  shafts = List.filled_by(movements.size, at => at + 1)
+  var pedal_for = Map<List<Int>, Int>()
+  draft.pedal_count = presses.size
+  draft.tie_up = Map()
+  for at, press in presses {
+    pedal_for[press] = at + 1
+    draft.tie_up[at + 1] = shafts.filter(shaft => movements[shaft - 1][at])
+  }
+
+  for edit pick in draft.picks {
+    pedal = pedal_for.get(pick.pedals) else panic("every pick has one of the presses")
+    pick.pedals = [pedal]
+  }
 }

@@ -55,3 +55,48 @@ test "the cloth stays the same, on no more shafts than its ends have ways to mov
   expect combined.shaft_count <= max(available, Set.of(threading(draft).flatten()).size)
   if ways.size <= available { expect combined.ends.all(end => end.shafts.size <= 1) }
 }
+
+test "with the other shed, each pedal moves the shafts that it left alone" {
+  sinking = draft_of("1 2 3 4", "1 2 3 4", "1 3 2 4", :sinking)
+  rising = draft_of("1 2 3 4", "234 134 124 123", "1 3 2 4")
+  expect combine_shafts(sinking, 4, :rising).draft == rising
+  expect combine_shafts(rising, 4, :sinking).draft == sinking
+}
+
+test "with the other shed, a pick of two pedals moves just what both left alone" {
+  expect combine_shafts(draft_of("1 2 3", "1 2 3", "1 12 23"), 4, :sinking).draft
+    == draft_of("1 2 3", "23 3 1", "1 2 3", :sinking)
+}
+
+test "with the other shed, blanks take the last shaft and the last pedal" {
+  changed = combine_shafts(draft_of("0 1 2 0", "1 2", "0 1 2"), 4, :sinking)
+  expect changed.draft == draft_of("3 1 2 3", "23 13 123", "3 1 2", :sinking)
+  expect changed.sources == [[[1]], [[2]], [[]]]
+}
+
+test "with the other shed, a shaft that never moved is needed, and one that always did isn't" {
+  expect combine_shafts(draft_of("1 2 3 4 0", "24 34", "1 2"), 4, :sinking).draft
+    == draft_of("1 2 3 0 1", "13 12", "1 2", :sinking)
+}
+
+test "with the other shed, ends stay on several shafts only where that weaves the cloth" {
+  expect threading(combine_shafts(draft_of("1 2 12 3", "1 2 3", "1 2 3"), 3, :sinking).draft)
+    == groups("1 3 2 4")
+
+  // Each end is on one of shafts 1 to 3 and one of 4 to 6, or else on none.
+  grid = "14 15 16 24 25 26 34 35 36"
+  expect combine_shafts(draft_of("{grid} 0", "1 2 3 4 5 6", "1 2 3 4 5 6"), 7, :sinking).draft
+    == draft_of("{grid} 7", "237 137 127 567 467 457", "1 2 3 4 5 6", :sinking)
+}
+
+test "the cloth stays the same with either shed" (sketch: Sketch, available: Number, shed: Shed) {
+  draft = sketch.draft()
+  combined = combine_shafts(draft, available, shed).draft
+  expect combined.shed == shed and combined.weaves_same_cloth_as(draft)
+
+  ways = Set.of(draft.ends.map(end => draft.column(end))).count(way => way.has(shed == :rising))
+  expect combined.shaft_count <= ways
+  if ways <= available {
+    expect combined.shaft_count == ways and combined.ends.all(end => end.shafts.size <= 1)
+  }
+}
