@@ -15,6 +15,9 @@ pub type Fitted {
 }
   claim is_same_cloth(@original, @draft)
   claim @loom.has_room_for(@draft)
+  claim @draft.shed == (@loom.shed else @original.shed)
+
+pub fn Fitted.is_shed_changed(self) -> Bool { @draft.shed != @original.shed }
 
 pub data TooFewShafts { fewest: Rethreaded }
 
@@ -35,12 +38,15 @@ pub fn fit(source: Wif, loom: Loom) -> Fitted {
     }
   }
 
-  rethreaded = combine_shafts(source.draft, loom.shafts)
+  // Some end has to move with the draft's own shed, and some end with the loom's.
+  if not source.draft.find_blank_ends().has(false) { fail NothingWoven {} }
+  rethreaded = combine_shafts(source.draft, loom.shafts, loom.shed)
   if rethreaded.draft.shaft_count == 0 { fail NothingWoven {} }
   if rethreaded.draft.shaft_count > loom.shafts { fail TooFewShafts { fewest: rethreaded } }
 
   file = write_wif(derive_pedals(rethreaded.draft, loom), source.sections)
   draft = read_wif(file).draft catch _ { fail FailedCheck {} }
+  if draft.shed != (loom.shed else source.draft.shed) { fail FailedCheck {} }
   if not source.draft.weaves_same_cloth_as(draft) or not loom.can_weave(draft) {
     fail FailedCheck {}
   }

@@ -1,3 +1,4 @@
+import ./draft { Shed }
 import ./ini { Ini, NotIni }
 import ./loom { Feet }
 import ./pedals { TooFewPedals }
@@ -50,13 +51,45 @@ test "the check never has to refuse a real fit" (
   pedals: Number,
   feet: Feet,
 ) {
+  shed: Shed? = each(none, some(Shed.rising), some(Shed.sinking))
   draft = sketch.draft()
   if draft.ends.is_empty() or draft.picks.is_empty() { return }
 
-  fitted = fit_draft(draft, Loom { shafts, pedals, feet }) catch e {
+  fitted = fit_draft(draft, Loom { shafts, pedals, feet, shed }) catch e {
     expect e is TooFewShafts(_) | TooFewPedals(_) | NothingWoven(_)
     return
   }
 
   expect picture(read_wif(fitted.file).draft) == picture(draft)
+  expect read_wif(fitted.file).draft.shed == (shed else draft.shed)
+}
+
+const jack_loom = Loom { shafts: 4, pedals: 6, shed: :rising }
+
+test "a file that reads back as the same cloth with the wrong shed is refused" {
+  source = read_wif(file_of(twill()))
+  sinking = draft_of("1 2 3 4", "34 14 12 23", "1 2 3 4", :sinking)
+  Ini.parse.answer_next(Ini.parse(file_of(sinking)))
+  expect fit(source, each(jack_loom, home_loom)) fails FailedCheck {}
+}
+
+test "pedals are counted once the shed is changed" {
+  // Four pedals sink these alone or in pairs, but no four raise the shafts that they leave.
+  direct = draft_of("1 2 3 4", "1 2 3 4", "1 2 3 4 12 13 14 23 24 34", :sinking)
+  expect fit_draft(direct, Loom { shafts: 4, pedals: 4 }).draft == direct
+  expect fit_draft(direct, Loom { ..jack_loom, pedals: 4 }) fails TooFewPedals { lifts: 10, .. }
+  expect picture(fit_draft(direct, jack_loom).draft) == picture(direct)
+}
+
+test "with the other shed, a spacer needs a pedal, and a pick that moved every end needs none" {
+  spaced = draft_of("1 2", "1 2 12", "0 1 2 3", :sinking)
+  expect fit_draft(spaced, jack_loom).draft == draft_of("1 2", "2 1 12", "3 1 2 0")
+  expect fit_draft(spaced, Loom { ..jack_loom, pedals: 2 }).draft
+    == draft_of("1 2", "1 2", "12 2 1 0")
+  expect fit_draft(spaced, Loom { ..jack_loom, pedals: 2, feet: 1 }) fails TooFewPedals { .. }
+}
+
+test "a draft is refused if no end moves with its own shed, or none with the loom's" {
+  idle = draft_of("1 2", each("3", "12"), "1", :sinking)
+  expect fit_draft(idle, jack_loom) fails NothingWoven {}
 }

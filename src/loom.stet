@@ -1,5 +1,5 @@
 // The weaver's loom, and what it takes for a draft to fit it.
-import ./draft { Draft }
+import ./draft { Draft, Shed }
 
 pub type AtLeastOne = Int where it >= 1, "must be 1 or more"
 pub type Feet = Int where 1 <= it <= 2, "must be 1 or 2"
@@ -7,7 +7,8 @@ pub type Feet = Int where 1 <= it <= 2, "must be 1 or 2"
 pub data Loom {
   shafts: AtLeastOne,
   pedals: AtLeastOne,
-  feet: Feet = 2,  // how many pedals may be pressed at once
+  feet: Feet = 2,      // how many pedals may be pressed at once
+  shed: Shed? = none,  // what its pedals do, if the weaver said
 }
 
 pub spec fn Loom.has_room_for(self, draft: Draft) -> Bool {

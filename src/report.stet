@@ -1,7 +1,7 @@
 // Tells the weaver how a fit came out, or why there isn't one.
 import unicode
 import ./borders { Part, find_body }
-import ./draft { Draft, End }
+import ./draft { Draft, End, Shed }
 import ./fitting { Fitted }
 import ./floats {
   Extent, Float, Floats, blanks_repeat, covers_the_whole_thread, line_of, measure_floats,
@@ -120,6 +120,7 @@ fn size_of(ends: Int, picks: Int) -> Text {
 }
 
 pub fn summary(fitted: Fitted, findings: Findings) -> Text {
+  claim result.starts_with(fit_line(fitted) + shed_line(fitted.original.shed, fitted.draft.shed))
   claim result.ends_with(
     longest_float_line("warp", findings.floats.ends)
       + float_warning("end", findings.woven_ends(), findings.max_float, findings.warp_body)
@@ -128,8 +129,7 @@ pub fn summary(fitted: Fitted, findings: Findings) -> Text {
   )
 
   draft = fitted.draft
-  var text =
-    "Fitted from {fitted.original.shaft_count.with_noun("shaft", "shafts")} to {needs(draft)}.\n"
+  var text = fit_line(fitted) + shed_line(fitted.original.shed, draft.shed)
   if draft.picks.any(pick => pick.pedals.size > 1) {
     text.add("Some picks take two pedals at once.\n")
   }
@@ -157,6 +157,17 @@ pub fn summary(fitted: Fitted, findings: Findings) -> Text {
   text.add(longest_float_line("weft", findings.floats.picks))
   text.add(float_warning("pick", findings.floats.picks, findings.max_float, findings.weft_body))
   text
+}
+
+fn fit_line(fitted: Fitted) -> Text {
+  old_shafts = fitted.original.shaft_count.with_noun("shaft", "shafts")
+  "Fitted from {old_shafts} to {needs(fitted.draft)}.\n"
+}
+
+table shed_line(sent: Shed, fitted: Shed) -> Str {
+  :sinking | :rising  => "Changed from a sinking shed to a rising shed.\n"
+  :rising  | :sinking => "Changed from a rising shed to a sinking shed.\n"
+  _        | _        => ""
 }
 
 fn body_line(thread: Str, body: Part) -> Text {
@@ -217,17 +228,26 @@ pub fn shaft_table(draft: Draft, sources: [List<Group>]) -> Text {
   heddles = count_heddles(draft.ends, sources.size)
   var rows: List<List<Text>> = [["Shaft", "Heddles", "Old shafts"]]
   for at, source in sources {
-    old_shafts = source.map(group => group.map(shaft => "{shaft}").join("+")).join(", ")
-    rows.push(["{at + 1}", "{heddles[at]}", old_shafts])
+    rows.push(["{at + 1}", "{heddles[at]}", source.map(group_name).join(", ")])
   }
 
   unicode.format_table(rows, [:right, :right])
 }
 
+fn group_name(group: Group) -> Text {
+  if group.is_empty() { "none" } else { group.map(shaft => "{shaft}").join("+") }
+}
+
 pub fn explain_shafts(fewest: Rethreaded, loom: Loom) -> Text {
-  "it needs {fewest.draft.shaft_count} shafts, and the loom has {loom.shafts}. "
+  var text = "it needs {fewest.draft.shaft_count} shafts, and the loom has {loom.shafts}. "
     + "No two of these always move together:\n"
     + shaft_table(fewest.draft, fewest.sources).trim_end()
+  if fewest.sources.find_where(source => source.any(group => group.is_empty())) is some(at) {
+    text.add("\nShaft {at + 1} has the ends that were on no shaft. ")
+    text.add("With a {fewest.draft.shed.name} shed, every pick has to move them.")
+  }
+
+  text
 }
 
 pub fn explain_pedals(shortage: TooFewPedals, loom: Loom) -> Text {

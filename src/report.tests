@@ -88,10 +88,21 @@ test "an end on two shafts takes a long-eyed heddle on each" {
     """
 }
 
+// The group is one shaft, or none.
+fn is_on(end: End, group: [Int]) -> Bool {
+  if end.shafts.is_empty() { group.is_empty() } else { group is [shaft] and end.shafts.has(shaft) }
+}
+
+// Returns an end that moves whenever any of the group's does.
+fn joined_ends(draft: Draft, group: [Int]) -> End {
+  End { shafts: draft.ends.filter(end => is_on(end, group)).flat_map(end => end.shafts) }
+}
+
 fn expect_true_report(sent: Draft, fitted: Fitted) {
   draft = fitted.draft
   text = summary_of(fitted)
   is_long_eyed = draft.ends.any(end => end.shafts.size >= 2)
+  expect text.contains("Changed from") == (draft.shed != sent.shed)
   expect text.contains("long-eyed") == is_long_eyed
   expect text.contains("two pedals") == draft.picks.any(pick => pick.pedals.size == 2)
 
@@ -105,10 +116,16 @@ fn expect_true_report(sent: Draft, fitted: Fitted) {
     columns = Set.of(groups.map(shafts => sent.column(End { shafts }))).keys()
     if is_long_eyed {
       // Its old shafts moved together, and it has just their ends. It may move in other picks than
-      // they did, where other shafts move those ends anyway.
-      expect columns.size == 1
+      // they did, where other shafts move those ends anyway. Where the shed was changed, its old
+      // shafts are alike in when their ends were all left alone.
+      if draft.shed == sent.shed {
+        expect columns.size == 1
+      } else {
+        expect Set.of(groups.map(shafts => sent.column(joined_ends(sent, shafts)))).size == 1
+      }
+
       expect draft.ends.map(end => end.shafts.has(shaft))
-        == sent.ends.map(end => end.shafts.any(old_shaft => groups.has([old_shaft])))
+        == sent.ends.map(end => groups.any(group => is_on(end, group)))
     } else {
       // Each of its old shafts, or groups of them, moved in just the picks that it does.
       expect columns == [draft.column(End { shafts: [shaft] })]
@@ -122,7 +139,8 @@ test "the summary and the table of shafts are true of any fit" (
   pedals: Number,
 ) {
   sent = sketch.draft()
-  fitted = fit(read_wif(file_of(sent)), Loom { shafts, pedals }) catch _ { return }
+  shed: Shed? = each(none, some(Shed.rising), some(Shed.sinking))
+  fitted = fit(read_wif(file_of(sent)), Loom { shafts, pedals, shed }) catch _ { return }
   expect_true_report(sent, fitted)
 }
 
@@ -136,4 +154,16 @@ test "a search that gave up doesn't say that there's no tie-up" {
   expect explain_pedals(shortage, Loom { shafts: 8, pedals: 14 }).ends_with(
     "the loom has 14. A search for a tie-up that presses two at once gave up, so there may be one."
   )
+}
+
+test "a change of shed is told before the feet and the heddles" {
+  grid = draft_of("14 15 16 24 25 26 34 35 36", "1 2 3 4 5 6", "1 2 3 4 5 6 0")
+  fitted = fit(read_wif(file_of(grid)), Loom { shafts: 6, pedals: 6, shed: :sinking })
+  expect_true_report(grid, fitted)
+  expect summary_of(fitted).lines()[..4] == [
+    "Fitted from 6 shafts to 6 shafts and 6 pedals.",
+    "Changed from a rising shed to a sinking shed.",
+    "Some picks take two pedals at once.",
+    "Some ends are on more than one shaft, so they need long-eyed heddles.",
+  ]
 }
