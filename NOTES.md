@@ -77,6 +77,7 @@
 - A draft in which no end ever moves is still refused, and so is one in which none would.
 - A thread is blank if it's blank in either draft, sent or fitted. But only an end with no shaft in the
   fitted draft can be a floating selvedge. One that was given a shaft is warned of as never tied down.
+- A thread that crosses nothing but blanks is never tied down, and the sheet has the warp on top.
 - The summary's second line says that the shed was changed, ahead of those on feet and heddles.
 
 ## Repeats and floats

@@ -77,29 +77,42 @@ fn Draft.moves(self, pedal: Int, end: End) -> Bool {
   @tie_up.get(pedal) is some(tied) and end.shafts.any(shaft => tied.has(shaft))
 }
 
-// For each end, whether it's *blank*, as an empty dent is.
-pub spec fn Draft.blank_ends(self) -> [Bool] {
-  @ends.map(end => every pick in @picks { not @is_moved(end, pick) })
+// For each end, whether it's *blank*, as an empty dent is. If the draft's shed was changed, an end
+// that always moves is blank too, since it never moved in the draft that was sent.
+pub spec fn Draft.blank_ends(self, is_shed_changed: Bool) -> [Bool] {
+  @ends.map(end => {
+    (every pick in @picks { not @is_moved(end, pick) })
+      or (is_shed_changed and every pick in @picks { @is_moved(end, pick) })
+  })
 }
 
 // For each pick, whether it's blank, as a spacer is.
-pub spec fn Draft.blank_picks(self) -> [Bool] {
-  @picks.map(pick => every end in @ends { not @is_moved(end, pick) })
+pub spec fn Draft.blank_picks(self, is_shed_changed: Bool) -> [Bool] {
+  @picks.map(pick => {
+    (every end in @ends { not @is_moved(end, pick) })
+      or (is_shed_changed and every end in @ends { @is_moved(end, pick) })
+  })
 }
 
-pub fn Draft.find_blank_ends(self) -> List<Bool> {
-  claim result == @blank_ends()
+pub fn Draft.find_blank_ends(self, is_shed_changed: Bool = false) -> List<Bool> {
+  claim result == @blank_ends(is_shed_changed)
 
   moved = @shafts_moved_by(@picks.flat_map(pick => pick.pedals))
-  @ends.map(end => not end.shafts.any(shaft => moved.has(shaft)))
+  @ends.map(end => {
+    not end.shafts.any(shaft => moved.has(shaft))
+      or (is_shed_changed and @picks.all(pick => pick.pedals.any(pedal => @moves(pedal, end))))
+  })
 }
 
-pub fn Draft.find_blank_picks(self) -> List<Bool> {
-  claim result == @blank_picks()
+pub fn Draft.find_blank_picks(self, is_shed_changed: Bool = false) -> List<Bool> {
+  claim result == @blank_picks(is_shed_changed)
 
   // An end that's on all the threaded shafts moves whenever any end does.
   any_end = End { shafts: Set.of(@ends.flat_map(end => end.shafts)).keys() }
-  @picks.map(pick => not pick.pedals.any(pedal => @moves(pedal, any_end)))
+  @picks.map(pick => {
+    not pick.pedals.any(pedal => @moves(pedal, any_end))
+      or (is_shed_changed and @ends.all(end => pick.pedals.any(pedal => @moves(pedal, end))))
+  })
 }
 
 pub spec fn is_same_cloth(a: Draft, b: Draft) -> Bool {

@@ -17,7 +17,22 @@ pub type Fitted {
   claim @loom.has_room_for(@draft)
   claim @draft.shed == (@loom.shed else @original.shed)
 
-pub fn Fitted.is_shed_changed(self) -> Bool { @draft.shed != @original.shed }
+pub fn Fitted.is_shed_changed(self) -> Bool {
+  // Given this, the fitted draft's blanks are just the threads that are blank in either draft.
+  claim every x, is_blank in @draft.blank_ends(result) {
+    is_blank
+      == (@original.blank_ends(is_shed_changed: false)[x]
+        or @draft.blank_ends(is_shed_changed: false)[x])
+  }
+
+  claim every y, is_blank in @draft.blank_picks(result) {
+    is_blank
+      == (@original.blank_picks(is_shed_changed: false)[y]
+        or @draft.blank_picks(is_shed_changed: false)[y])
+  }
+
+  @draft.shed != @original.shed
+}
 
 pub data TooFewShafts { fewest: Rethreaded }
 

@@ -1,8 +1,7 @@
-import ./draft { Shed }
 import ./ini { Ini, NotIni }
 import ./loom { Feet }
 import ./pedals { TooFewPedals }
-import ./samples { Number, Sketch, draft_of, file_of, picture, twill, twill_file }
+import ./samples { Number, Sketch, draft_of, file_of, picture, shed_options, twill, twill_file }
 
 const home_loom = Loom { shafts: 4, pedals: 6 }
 
@@ -51,7 +50,7 @@ test "the check never has to refuse a real fit" (
   pedals: Number,
   feet: Feet,
 ) {
-  shed: Shed? = each(none, some(Shed.rising), some(Shed.sinking))
+  shed = each(shed_options)
   draft = sketch.draft()
   if draft.ends.is_empty() or draft.picks.is_empty() { return }
 

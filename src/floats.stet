@@ -131,19 +131,32 @@ fn longest_float(line: [Bool?], extent: Extent = :repeat) -> Float {
 pub data Floats { ends: List<Float>, picks: List<Float> }
 
 // `width` says whether the tile's ends are a repeat or the whole cloth's, and `length` its picks.
-pub fn measure_floats(tile: Draft, width: Extent = :repeat, length: Extent = :repeat) -> Floats {
+pub fn measure_floats(
+  tile: Draft,
+  width: Extent = :repeat,
+  length: Extent = :repeat,
+  is_shed_changed: Bool = false,
+) -> Floats {
   require tile.ends.size > 0 and tile.picks.size > 0
   claim result.ends.size == tile.ends.size and result.picks.size == tile.picks.size
   claim every x, end in tile.ends {
-    is_longest_float(line_of(tile.column(end), tile.blank_picks()), length, result.ends[x])
+    is_longest_float(
+      line_of(tile.column(end), tile.blank_picks(is_shed_changed)),
+      length,
+      result.ends[x],
+    )
   }
 
   claim every y, pick in tile.picks {
-    is_longest_float(line_of(tile.row(pick), tile.blank_ends()), width, result.picks[y])
+    is_longest_float(
+      line_of(tile.row(pick), tile.blank_ends(is_shed_changed)),
+      width,
+      result.picks[y],
+    )
   }
 
-  blank_ends = tile.find_blank_ends()
-  blank_picks = tile.find_blank_picks()
+  blank_ends = tile.find_blank_ends(is_shed_changed)
+  blank_picks = tile.find_blank_picks(is_shed_changed)
   Floats {
     ends: tile.ends.map(end => longest_float(line_of(tile.column(end), blank_picks), length)),
     picks: tile.picks.map(pick => longest_float(line_of(tile.row(pick), blank_ends), width)),

@@ -124,7 +124,10 @@ spec fn is_sheet_for(fitted: Fitted, options: Options, text: Str) -> Bool {
   any threading_sheet(_, shown, findings) returned sheet {
     sheet == text
       and identical(shown, fitted)
-      and identical(findings, report.examine(fitted.draft, options.max_float, options.borders))
+      and identical(
+        findings,
+        report.examine(fitted.draft, options.max_float, options.borders, fitted.is_shed_changed()),
+      )
   }
 }
 
@@ -146,7 +149,15 @@ fn run(options: Options) {
   claim before Console.print(text) {
     save returned _ and any fit(_, _) returned fitted {
       text.starts_with(
-        report.summary(fitted, report.examine(fitted.draft, options.max_float, options.borders))
+        report.summary(
+          fitted,
+          report.examine(
+            fitted.draft,
+            options.max_float,
+            options.borders,
+            fitted.is_shed_changed(),
+          ),
+        )
       )
     }
   }
@@ -156,7 +167,8 @@ fn run(options: Options) {
   loom = Loom { shafts: options.shafts, pedals: options.pedals, feet: options.feet }
   source = read_source(input)
   fitted = fit_or_explain(source, loom)
-  findings = report.examine(fitted.draft, options.max_float, options.borders)
+  findings =
+    report.examine(fitted.draft, options.max_float, options.borders, fitted.is_shed_changed())
 
   name = pattern_name(options.draft.setting().path_text())
   draft = Output { path: "{folder}/{name}-fitted.wif", text: fitted.file }

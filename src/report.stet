@@ -27,7 +27,12 @@ table extent_of(body: Part?) -> Extent {
   some(_) => :whole
 }
 
-pub fn examine(draft: Draft, max_float: Int, is_whole_piece: Bool = false) -> Findings {
+pub fn examine(
+  draft: Draft,
+  max_float: Int,
+  is_whole_piece: Bool = false,
+  is_shed_changed: Bool = false,
+) -> Findings {
   claim result.max_float == max_float
   claim result.warp_body == if is_whole_piece { find_body(draft.ends) } else { none }
   claim result.weft_body == if is_whole_piece { find_body(draft.picks) } else { none }
@@ -35,33 +40,43 @@ pub fn examine(draft: Draft, max_float: Int, is_whole_piece: Bool = false) -> Fi
   claim identical(result.tile, one_repeat(draft))
   claim result.warp_body is none or result.tile.ends == draft.ends
   claim result.weft_body is none or result.tile.picks == draft.picks
-  claim result.floats
-    == measure_floats(result.tile, extent_of(result.warp_body), extent_of(result.weft_body))
+  claim result.floats == measure_floats(
+    result.tile,
+    extent_of(result.warp_body),
+    extent_of(result.weft_body),
+    is_shed_changed,
+  )
 
   // The floats are measured on the tile, but they hold for every thread of the whole cloth.
   claim every x, end in draft.ends {
-    result.floats.ends[x % result.tile.ends.size].covers(draft.column(end), draft.blank_picks())
+    result.floats.ends[x % result.tile.ends.size].covers(
+      draft.column(end),
+      draft.blank_picks(is_shed_changed),
+    )
   } by {
-    blanks_repeat(draft, result.tile)
+    blanks_repeat(draft, result.tile, is_shed_changed)
     covers_the_whole_thread(
-      line_of(result.tile.column(end), result.tile.blank_picks()),
+      line_of(result.tile.column(end), result.tile.blank_picks(is_shed_changed)),
       extent_of(result.weft_body),
       result.floats.ends[x % result.tile.ends.size],
       draft.column(end),
-      draft.blank_picks(),
+      draft.blank_picks(is_shed_changed),
     )
   }
 
   claim every y, pick in draft.picks {
-    result.floats.picks[y % result.tile.picks.size].covers(draft.row(pick), draft.blank_ends())
+    result.floats.picks[y % result.tile.picks.size].covers(
+      draft.row(pick),
+      draft.blank_ends(is_shed_changed),
+    )
   } by {
-    blanks_repeat(draft, result.tile)
+    blanks_repeat(draft, result.tile, is_shed_changed)
     covers_the_whole_thread(
-      line_of(result.tile.row(pick), result.tile.blank_ends()),
+      line_of(result.tile.row(pick), result.tile.blank_ends(is_shed_changed)),
       extent_of(result.warp_body),
       result.floats.picks[y % result.tile.picks.size],
       draft.row(pick),
-      draft.blank_ends(),
+      draft.blank_ends(is_shed_changed),
     )
   }
 
@@ -77,19 +92,20 @@ pub fn examine(draft: Draft, max_float: Int, is_whole_piece: Bool = false) -> Fi
   tile = one_repeat(draft)
   warp_body = if is_whole_piece { find_body(draft.ends) } else { none }
   weft_body = if is_whole_piece { find_body(draft.picks) } else { none }
-  floats = measure_floats(tile, extent_of(warp_body), extent_of(weft_body))
+  floats = measure_floats(tile, extent_of(warp_body), extent_of(weft_body), is_shed_changed)
   floating_selvedges = find_floating_selvedges(draft, warp_body)
   Findings { tile, floats, max_float, warp_body, weft_body, floating_selvedges }
 }
 
-// A *floating selvedge* is an end that the weaver catches by hand, so it isn't loose.
+// A *floating selvedge* is an end that the weaver catches by hand, so it isn't loose. A blank that
+// a change of shed has put on a shaft isn't one.
 fn find_floating_selvedges(draft: Draft, warp_body: Part?) -> List<Int> {
   claim every x: Int {
     result.has(x)
       == (warp_body is some(body)
         and (x == 0 or x == draft.ends.size - 1)
         and not body.stretch.from <= x < body.stretch.to
-        and draft.blank_ends().get(x) == some(true))
+        and draft.blank_ends(is_shed_changed: false).get(x) == some(true))
   }
 
   body = warp_body else return []

@@ -1,5 +1,5 @@
 import ./fitting { fit }
-import ./samples { Number, Sketch, draft_of, file_of }
+import ./samples { Number, Sketch, draft_of, file_of, shed_options }
 import ./wif { read_wif }
 
 fn fitted_to(shafts: Int, draft: Draft) -> Fitted {
@@ -7,7 +7,7 @@ fn fitted_to(shafts: Int, draft: Draft) -> Fitted {
 }
 
 fn summary_of(fitted: Fitted, max_float: Int = 7, is_whole_piece: Bool = false) -> Text {
-  summary(fitted, examine(fitted.draft, max_float, is_whole_piece))
+  summary(fitted, examine(fitted.draft, max_float, is_whole_piece, fitted.is_shed_changed()))
 }
 
 test "the longest float is given, though it's on neither the first thread nor the last" {
@@ -139,7 +139,7 @@ test "the summary and the table of shafts are true of any fit" (
   pedals: Number,
 ) {
   sent = sketch.draft()
-  shed: Shed? = each(none, some(Shed.rising), some(Shed.sinking))
+  shed = each(shed_options)
   fitted = fit(read_wif(file_of(sent)), Loom { shafts, pedals, shed }) catch _ { return }
   expect_true_report(sent, fitted)
 }
@@ -166,4 +166,15 @@ test "a change of shed is told before the feet and the heddles" {
     "Some picks take two pedals at once.",
     "Some ends are on more than one shaft, so they need long-eyed heddles.",
   ]
+}
+
+test "a change of shed doesn't let an empty dent or a spacer hide a long float" {
+  sent = each(
+    draft_of("1 2 1 2 1 0 2 1 2 1 2 3", "12 13 23", "1 2 3"),
+    draft_of("1 2 3", "12 13 23", "1 2 1 2 1 0 2 1 2 1 2 3"),
+  )
+
+  text = summary_of(fit(read_wif(file_of(sent)), Loom { shafts: 4, pedals: 6, shed: :sinking }))
+  expect text.contains("float is 11.\n")
+  expect text.lines()[2..] == summary_of(fitted_to(4, sent)).lines()[1..]
 }

@@ -80,6 +80,9 @@ pub const twill_file = """
 
   """
 
+// What the weaver may say of the loom's shed.
+pub const shed_options: List<Shed?> = [none, some(:rising), some(:sinking)]
+
 pub type Number = Int where 1 <= it <= 6
 pub type Dye = Int where 1 <= it <= 2
 

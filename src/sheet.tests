@@ -1,14 +1,18 @@
 import ./borders { find_body }
+import ./draft { Shed }
 import ./fitting { fit }
 import ./loom { Loom }
 import ./repeat { repeat_length }
-import ./samples { Number, Piece, Sketch, draft_of, file_of, towel, twill_file }
+import ./samples { Number, Piece, Sketch, draft_of, file_of, shed_options, towel, twill_file }
 import ./wif { read_wif }
 
-fn fitted_from(file: Str) -> Fitted { fit(read_wif(file), Loom { shafts: 6, pedals: 6 }) }
+fn fitted_from(file: Str, shed: Shed? = none) -> Fitted {
+  fit(read_wif(file), Loom { shafts: 6, pedals: 6, shed })
+}
 
 fn sheet_of(fitted: Fitted, max_float: Int = 7, is_whole_piece: Bool = false) -> Text {
-  threading_sheet("Tweed", fitted, report.examine(fitted.draft, max_float, is_whole_piece))
+  findings = report.examine(fitted.draft, max_float, is_whole_piece, fitted.is_shed_changed())
+  threading_sheet("Tweed", fitted, findings)
 }
 
 test "a whole sheet" {
@@ -162,7 +166,8 @@ test "following the sheet weaves the fitted draft" (sketch: Sketch) {
   draft.ends = draft.ends.repeat(each(1, 7)) + draft.ends[..1].list()
   draft.picks = draft.picks.repeat(2)
 
-  fitted = fitted_from(file_of(draft)) catch _ { return }
+  shed = each(shed_options)
+  fitted = fitted_from(file_of(draft), shed) catch _ { return }
   sheet = sheet_of(fitted)
   expect follow(part_of(sheet, "THREADING", "TREADLING"), "Shaft")
     == fitted.draft.ends.map(end => (end.shafts, end.color))
@@ -170,7 +175,7 @@ test "following the sheet weaves the fitted draft" (sketch: Sketch) {
     == fitted.draft.picks.map(pick => (pick.pedals, pick.color))
 
   ties = part_of(sheet, "TIE-UP", "THREADING").lines()
-  expect ties[0].contains("Sinks") == (draft.shed == :sinking)
+  expect ties[0].contains("Sinks") == ((shed else draft.shed) == :sinking)
   expect Map.of(ties[1..].map(numbers_in), line => (line[0], line[1..].list()))
     == fitted.draft.tie_up
 
@@ -280,6 +285,22 @@ fn yarn_table(sheet: Str) -> Str {
   (sheet.cut_text("\nCOLORS\n").1 else "").cut_text("\nLONG FLOATS").0
 }
 
+// Where a thread crosses nothing but blanks, the warp is said to be on top.
+fn all_blank_line(thread: Str, crossed: Str) -> Text {
+  side = if crossed == "pick" { "over" } else { "under" }
+  "{thread} lies {side} every {crossed}, and is never tied down.\n"
+}
+
+test "where each pick is blank with one shed or the other, no end is tied down" {
+  fitted = fitted_from(file_of(draft_of("1", "1", "0 1")), :sinking)
+  expect sheet_of(fitted).ends_with("""
+    End 1 lies over every pick, and is never tied down.
+    Pick 1 lies over every end, and is never tied down.
+    Pick 2 lies under every end, and is never tied down.
+
+    """)
+}
+
 // Works out a thread's line on the sheet by walking from each thread that ties it down to the next,
 // round the repeat.
 fn walked_line(
@@ -289,6 +310,8 @@ fn walked_line(
   crossed: Str,
   max_float: Int,
 ) -> Text {
+  if not blanks.has(false) { return all_blank_line(thread, crossed) }
+
   size = is_on_face.size
   var line = "", longest = max_float
   for start in 0..size {
@@ -318,20 +341,23 @@ fn walked_line(
   "{thread} lies {side} every {crossed}, and is never tied down.\n"
 }
 
+// An end that isn't moved stays below a rising shed, and above a sinking one.
+fn blanks_among(threads: [List<Bool>], fitted: Fitted) -> List<Bool> {
+  sheds = [fitted.original.shed, fitted.draft.shed]
+  threads.map(thread => sheds.any(shed => not thread.has(shed == :rising)))
+}
+
 test "the sheet lists just the long floats of the cloth that was sent" (
   sketch: Sketch,
   max_float: Number,
 ) {
   sent = sketch.draft()
-  fitted = fitted_from(file_of(sent)) catch _ { return }
+  fitted = fitted_from(file_of(sent), each(shed_options)) catch _ { return }
   tile = report.examine(fitted.draft, max_float).tile
   rows = sent.picks[..tile.picks.size].map(pick => sent.row(pick)[..tile.ends.size].list())
   columns = List.filled_by(tile.ends.size, x => rows.map(row => row[x]))
-
-  // An end that isn't moved stays below a rising shed, and above a sinking one.
-  when_moved = sent.shed == :rising
-  blank_picks = rows.map(row => not row.has(when_moved))
-  blank_ends = columns.map(column => not column.has(when_moved))
+  blank_picks = blanks_among(rows, fitted)
+  blank_ends = blanks_among(columns, fitted)
 
   var expected = ""
   for x, column in columns {
@@ -372,6 +398,8 @@ fn tried_line(
   crossed: Str,
   max_float: Int,
 ) -> Text {
+  if not blanks.has(false) { return all_blank_line(thread, crossed) }
+
   size = is_on_face.size
   for length in reverse 1..size + 1 {
     for start in 0..=size - length {
@@ -403,6 +431,7 @@ data Direction {
   blanks: List<Bool>,
   repeat: Int,
   body: Part?,
+  unmoved_edges: List<Int> = [],  // of the fitted draft's ends
 }
 
 // Returns one direction's lines in the list of long floats, and its warning.
@@ -428,7 +457,7 @@ fn modeled_floats(own: Direction, other: Direction, max_float: Int) -> (Text, Te
       if body.stretch.from <= at < body.stretch.to {
         is_later_repeat = at >= body.stretch.from + body.repeat
         note = "The floats on the body's {own.noun}s come again in every repeat of {body.repeat.with_noun(own.noun)}.\n"
-      } else if own.noun == "end" and own.blanks[at] and (at == 0 or at == own.faces.size - 1) {
+      } else if own.unmoved_edges.has(at) {
         continue
       }
     }
@@ -454,24 +483,26 @@ test "a whole piece's warnings and list have just the long floats of the cloth t
   max_float: Number,
 ) {
   sent = piece.draft()
-  fitted = fitted_from(file_of(sent)) catch _ { return }
+  fitted = fitted_from(file_of(sent), each(shed_options)) catch _ { return }
   rows = sent.picks.map(pick => sent.row(pick))
   columns = List.filled_by(sent.ends.size, x => rows.map(row => row[x]))
-  when_moved = sent.shed == :rising
   warp = Direction {
     noun: "end",
     label: "End",
     faces: columns,
-    blanks: columns.map(column => not column.has(when_moved)),
+    blanks: blanks_among(columns, fitted),
     repeat: repeat_length(fitted.draft.ends),
     body: find_body(fitted.draft.ends),
+    unmoved_edges: [0, columns.size - 1].filter(
+      x => not columns[x].has(fitted.draft.shed == :rising)
+    ),
   }
 
   weft = Direction {
     noun: "pick",
     label: "Pick",
     faces: rows.map(row => row.map(is_warp => not is_warp)),
-    blanks: rows.map(row => not row.has(when_moved)),
+    blanks: blanks_among(rows, fitted),
     repeat: repeat_length(fitted.draft.picks),
     body: find_body(fitted.draft.picks),
   }
