@@ -2,6 +2,7 @@
 import cli
 import io
 import printf
+import ./draft { Shed }
 import ./fitting { FailedCheck, Fitted, NothingWoven, TooFewShafts, fit }
 import ./ini { NotIni }
 import ./loom { AtLeastOne, Feet, Loom }
@@ -18,11 +19,12 @@ data Options {
   shafts: AtLeastOne,  // how many shafts the loom has
   pedals: AtLeastOne,  // how many pedals the loom has
   feet: Feet = 2,  // how many pedals may be pressed at once, 1 or 2
+  shed: Shed?,  // what the loom's pedals do to its shafts (as in the draft by default)
   max_float: AtLeastOne = 7,  // warn of a loose thread that passes more threads than this
   borders: Bool,  // the draft is a whole piece, so look for its repeat between selvedges and hems
 }
 
-Options is cli.Cli { draft as "DRAFT", folder as "FOLDER" }
+Options is cli.Cli { draft as "DRAFT", folder as "FOLDER", shed as "--shed" }
 
 table Trouble | exit_code: u8 {
   wont_fit    | 1
@@ -113,6 +115,7 @@ spec fn is_asked_for(fitted: Fitted, options: Options) -> Bool {
   fitted.loom.shafts == options.shafts
     and fitted.loom.pedals == options.pedals
     and fitted.loom.feet == options.feet
+    and fitted.draft.shed == (options.shed else fitted.original.shed)
     and any io.read(path, _) returned contents {
       path == options.draft.path() and any read_wif(file) returned source {
         file == contents and identical(source.draft, fitted.original)
@@ -164,7 +167,13 @@ fn run(options: Options) {
 
   input = options.draft.path()
   folder = options.folder.path()
-  loom = Loom { shafts: options.shafts, pedals: options.pedals, feet: options.feet }
+  loom = Loom {
+    shafts: options.shafts,
+    pedals: options.pedals,
+    feet: options.feet,
+    shed: options.shed,
+  }
+
   source = read_source(input)
   fitted = fit_or_explain(source, loom)
   findings =
