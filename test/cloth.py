@@ -28,6 +28,10 @@ def colors(wif, side, threads):
     return [(color, wif["COLOR TABLE"][color]) for color in chosen]
 
 
+def shed_of(wif):
+    return "rising" if wif.getboolean("WEAVING", "Rising Shed") else "sinking"
+
+
 def weave(wif):
     """Returns the cloth, whose rows have a bit for each end."""
     ends, picks = (range(1, wif.getint(side, "Threads") + 1) for side in ["WARP", "WEFT"])
@@ -37,6 +41,7 @@ def weave(wif):
         for shaft in numbers(wif["THREADING"], end):
             on_shaft[shaft] = on_shaft.get(shaft, 0) | 1 << end
 
+    every_end = sum(1 << end for end in ends)
     rows = []
     for pick in picks:
         if "LIFTPLAN" in wif:
@@ -47,7 +52,7 @@ def weave(wif):
         moved = 0
         for shaft in shafts:
             moved |= on_shaft.get(shaft, 0)
-        rows.append(moved if wif.getboolean("WEAVING", "Rising Shed") else ~moved)
+        rows.append(moved if shed_of(wif) == "rising" else every_end - moved)
 
     return rows, colors(wif, "WARP", ends), colors(wif, "WEFT", picks), dict(wif["COLOR TABLE"])
 
@@ -114,14 +119,20 @@ def make_draft(rng, ends, picks, shafts, ways, lifts, is_unusual=False):
             file.write(f"[{name}]\n" + "".join(f"{key}={value}\n" for key, value in entries.items()))
 
 
-def check_fit(shafts, pedals, feet):
+def check_fit(shafts, pedals, feet, shed=None):
     options = f"sent.wif out --shafts {shafts} --pedals {pedals} --feet {feet}".split()
+    options += ["--shed", shed] if shed else []
     subprocess.run([os.environ["PROGRAM"], *options], check=True, stdout=subprocess.DEVNULL)
     sent, fitted = read("sent.wif"), read("out/sent-fitted.wif")
     assert weave(fitted) == weave(sent), "the cloth changed"
+    assert shed_of(fitted) == (shed or shed_of(sent)), "it has the wrong shed"
     needed = needs(fitted)
     assert needed[0] <= shafts and needed[1] <= pedals and needed[2] <= feet, f"it needs {needed}"
     return sent, fitted
+
+
+def other_shed():
+    return "sinking" if shed_of(read("sent.wif")) == "rising" else "rising"
 
 
 def sizes(wif, name):
@@ -151,3 +162,12 @@ for drafts in zip(*tight_fits):
 
 make_draft(rng, ends=10_000, picks=10_000, shafts=40, ways=8, lifts=10)
 check_fit(shafts=8, pedals=10, feet=1)
+check_fit(shafts=8, pedals=10, feet=1, shed=other_shed())
+
+for _ in range(10):
+    make_draft(rng, ends=60, picks=60, shafts=16, ways=4, lifts=rng.randint(2, 30))
+    check_fit(shafts=4, pedals=6, feet=2, shed=other_shed())
+
+    # The ends that never moved take a sixteenth shaft.
+    make_draft(rng, ends=60, picks=60, shafts=16, ways=4, lifts=rng.randint(2, 30), is_unusual=True)
+    check_fit(shafts=16, pedals=15, feet=1, shed=other_shed())
