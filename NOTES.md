@@ -72,7 +72,7 @@
 - Ends that never moved share a shaft that every pick moves, and picks that moved nothing now move
   every end. That shaft or pedal comes last if they had none, and its old shafts are given as "none".
   An end that always moved gets no shaft, and a pick that moved every end gets no pedal.
-- The treadling is kept if each pick can have one pedal. Otherwise the search makes a new tie-up.
+- The draft's own pedals are tried in pairs only if they can be retied to weave its whole treadling.
 - Ends stay on several shafts only if that threading can weave the cloth with the new shed too.
 - A draft in which no end ever moves is still refused, and so is one in which none would.
 - A thread is blank if it's blank in either draft, sent or fitted. But only an end with no shaft in the

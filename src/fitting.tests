@@ -92,3 +92,11 @@ test "a draft is refused if no end moves with its own shed, or none with the loo
   idle = draft_of("1 2", each("3", "12"), "1", :sinking)
   expect fit_draft(idle, jack_loom) fails NothingWoven {}
 }
+
+test "a two-footed treadling is kept, if its pedals can be retied for the other shed" {
+  // One foot works shafts 1 and 2, and the other the pattern, as in summer and winter.
+  treadling = "13 23 14 24 15 25"
+  sinking = draft_of("1 2 3 4 5", "1 2 3 4 5", treadling, :sinking)
+  expect fit_draft(sinking, Loom { shafts: 5, pedals: 5, shed: :rising }).draft
+    == draft_of("1 2 3 4 5", "2 1 45 35 34", treadling)
+}

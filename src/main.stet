@@ -19,7 +19,7 @@ data Options {
   shafts: AtLeastOne,  // how many shafts the loom has
   pedals: AtLeastOne,  // how many pedals the loom has
   feet: Feet = 2,  // how many pedals may be pressed at once, 1 or 2
-  shed: Shed?,  // what the loom's pedals do to its shafts (as in the draft by default)
+  shed: Shed?,  // the loom's shed, to tie the draft up for
   max_float: AtLeastOne = 7,  // warn of a loose thread that passes more threads than this
   borders: Bool,  // the draft is a whole piece, so look for its repeat between selvedges and hems
 }

@@ -67,7 +67,7 @@ fn rethread(draft: Draft, shed: Shed, groups_of: fn(End) -> List<Group>) -> Reth
   if shed == draft.shed {
     threaded.tie_up = retie(draft, sources)
   } else {
-    tie_each_press(edit threaded, presses, by_movement.keys())
+    tie_for_other_shed(edit threaded, presses, by_movement.keys())
   }
 
   Rethreaded { draft: threaded, sources }
@@ -105,16 +105,31 @@ fn retie(draft: Draft, sources: [List<Group>]) -> Map<Int, List<Int>> {
   tie_up
 }
 
-// Two pedals leave alone only what both do, so they can't be retied one by one for the other shed.
-// Each press gets a pedal instead. `movements` says, for each shaft, which of the presses move it.
-fn tie_each_press(edit draft: Draft, presses: [List<Int>], movements: [List<Bool>]) {
+// Ties each pedal to the shafts that all of its presses move, which keeps the treadling if that's
+// enough. `movements` says, for each shaft, which of the presses have to move it.
+fn tie_for_other_shed(edit draft: Draft, presses: [List<Int>], movements: [List<Bool>]) {
   shafts = List.filled_by(movements.size, at => at + 1)
+  needed = List.filled_by(presses.size, at => shafts.filter(shaft => movements[shaft - 1][at]))
+  draft.tie_up = Map()
+  for at, press in presses {
+    for pedal in press {
+      draft.tie_up.get_or_insert(pedal, needed[at]).retain(shaft => movements[shaft - 1][at])
+    }
+  }
+
+  // It may not be for a press of several pedals, or of none.
+  moved = presses.map(press => draft.shafts_moved_by(press).keys().sorted())
+  if moved != needed { tie_each_press(edit draft, presses, needed) }
+}
+
+// Gives each press a pedal of its own.
+fn tie_each_press(edit draft: Draft, presses: [List<Int>], ties: [List<Int>]) {
   var pedal_for = Map<List<Int>, Int>()
   draft.pedal_count = presses.size
   draft.tie_up = Map()
   for at, press in presses {
     pedal_for[press] = at + 1
-    draft.tie_up[at + 1] = shafts.filter(shaft => movements[shaft - 1][at])
+    draft.tie_up[at + 1] = ties[at]
   }
 
   for edit pick in draft.picks {
