@@ -77,6 +77,12 @@ fn Draft.moves(self, pedal: Int, end: End) -> Bool {
   @tie_up.get(pedal) is some(tied) and end.shafts.any(shaft => tied.has(shaft))
 }
 
+fn Draft.pick_moves(self, pick: Pick, end: End) -> Bool {
+  claim result == @is_moved(end, pick)
+
+  pick.pedals.any(pedal => @moves(pedal, end))
+}
+
 // For each end, whether it's *blank*, as an empty dent is. If the draft's shed was changed, an end
 // that always moves is blank too, since it never moved in the draft that was sent.
 pub spec fn Draft.blank_ends(self, is_shed_changed: Bool) -> [Bool] {
@@ -100,7 +106,7 @@ pub fn Draft.find_blank_ends(self, is_shed_changed: Bool = false) -> List<Bool> 
   moved = @shafts_moved_by(@picks.flat_map(pick => pick.pedals))
   @ends.map(end => {
     not end.shafts.any(shaft => moved.has(shaft))
-      or (is_shed_changed and @picks.all(pick => pick.pedals.any(pedal => @moves(pedal, end))))
+      or (is_shed_changed and @picks.all(pick => @pick_moves(pick, end)))
   })
 }
 
@@ -109,9 +115,12 @@ pub fn Draft.find_blank_picks(self, is_shed_changed: Bool = false) -> List<Bool>
 
   // An end that's on all the threaded shafts moves whenever any end does.
   any_end = End { shafts: Set.of(@ends.flat_map(end => end.shafts)).keys() }
+  prove every pick in @picks {
+    @is_moved(any_end, pick) == any end in @ends { @is_moved(end, pick) }
+  }
+
   @picks.map(pick => {
-    not pick.pedals.any(pedal => @moves(pedal, any_end))
-      or (is_shed_changed and @ends.all(end => pick.pedals.any(pedal => @moves(pedal, end))))
+    not @pick_moves(pick, any_end) or (is_shed_changed and @ends.all(end => @pick_moves(pick, end)))
   })
 }
 

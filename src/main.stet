@@ -127,10 +127,7 @@ spec fn is_sheet_for(fitted: Fitted, options: Options, text: Str) -> Bool {
   any threading_sheet(_, shown, findings) returned sheet {
     sheet == text
       and identical(shown, fitted)
-      and identical(
-        findings,
-        report.examine(fitted.draft, options.max_float, options.borders, fitted.is_shed_changed()),
-      )
+      and identical(findings, report.examine_fit(fitted, options.max_float, options.borders))
   }
 }
 
@@ -152,15 +149,7 @@ fn run(options: Options) {
   claim before Console.print(text) {
     save returned _ and any fit(_, _) returned fitted {
       text.starts_with(
-        report.summary(
-          fitted,
-          report.examine(
-            fitted.draft,
-            options.max_float,
-            options.borders,
-            fitted.is_shed_changed(),
-          ),
-        )
+        report.summary(fitted, report.examine_fit(fitted, options.max_float, options.borders))
       )
     }
   }
@@ -176,8 +165,7 @@ fn run(options: Options) {
 
   source = read_source(input)
   fitted = fit_or_explain(source, loom)
-  findings =
-    report.examine(fitted.draft, options.max_float, options.borders, fitted.is_shed_changed())
+  findings = report.examine_fit(fitted, options.max_float, options.borders)
 
   name = pattern_name(options.draft.setting().path_text())
   draft = Output { path: "{folder}/{name}-fitted.wif", text: fitted.file }

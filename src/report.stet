@@ -4,7 +4,8 @@ import ./borders { Part, find_body }
 import ./draft { Draft, End, Shed }
 import ./fitting { Fitted }
 import ./floats {
-  Extent, Float, Floats, blanks_repeat, covers_the_whole_thread, line_of, measure_floats,
+  Extent, Float, Floats, blanks_repeat, covers_the_whole_thread, covers_with_fewer_blanks, line_of,
+  measure_floats,
 }
 import ./loom { Loom }
 import ./pedals { TooFewPedals }
@@ -95,6 +96,45 @@ pub fn examine(
   floats = measure_floats(tile, extent_of(warp_body), extent_of(weft_body), is_shed_changed)
   floating_selvedges = find_floating_selvedges(draft, warp_body)
   Findings { tile, floats, max_float, warp_body, weft_body, floating_selvedges }
+}
+
+pub fn examine_fit(fitted: Fitted, max_float: Int, is_whole_piece: Bool) -> Findings {
+  spec sent = fitted.original
+  spec draft = fitted.draft
+  claim identical(result, examine(draft, max_float, is_whole_piece, fitted.is_shed_changed()))
+
+  // The harm to rule out: a change of shed hides a loose length that the draft had as it was sent.
+  claim every x, end in sent.ends {
+    result.floats.ends[x % result.tile.ends.size].covers(
+      sent.column(end),
+      sent.blank_picks(is_shed_changed: false),
+    )
+  } by {
+    prove sent.column(end) == draft.column(draft.ends[x])
+    covers_with_fewer_blanks(
+      result.floats.ends[x % result.tile.ends.size],
+      draft.column(draft.ends[x]),
+      draft.blank_picks(fitted.is_shed_changed()),
+      sent.blank_picks(is_shed_changed: false),
+    )
+  }
+
+  claim every y, pick in sent.picks {
+    result.floats.picks[y % result.tile.picks.size].covers(
+      sent.ends.map(end => sent.has_warp_on_top(end, pick)),
+      sent.blank_ends(is_shed_changed: false),
+    )
+  } by {
+    prove sent.ends.map(end => sent.has_warp_on_top(end, pick)) == draft.row(draft.picks[y])
+    covers_with_fewer_blanks(
+      result.floats.picks[y % result.tile.picks.size],
+      draft.row(draft.picks[y]),
+      draft.blank_ends(fitted.is_shed_changed()),
+      sent.blank_ends(is_shed_changed: false),
+    )
+  }
+
+  examine(fitted.draft, max_float, is_whole_piece, fitted.is_shed_changed())
 }
 
 // A *floating selvedge* is an end that the weaver catches by hand, so it isn't loose. A blank that

@@ -7,7 +7,7 @@ fn fitted_to(shafts: Int, draft: Draft) -> Fitted {
 }
 
 fn summary_of(fitted: Fitted, max_float: Int = 7, is_whole_piece: Bool = false) -> Text {
-  summary(fitted, examine(fitted.draft, max_float, is_whole_piece, fitted.is_shed_changed()))
+  summary(fitted, examine_fit(fitted, max_float, is_whole_piece))
 }
 
 test "the longest float is given, though it's on neither the first thread nor the last" {

@@ -11,7 +11,7 @@ fn fitted_from(file: Str, shed: Shed? = none) -> Fitted {
 }
 
 fn sheet_of(fitted: Fitted, max_float: Int = 7, is_whole_piece: Bool = false) -> Text {
-  findings = report.examine(fitted.draft, max_float, is_whole_piece, fitted.is_shed_changed())
+  findings = report.examine_fit(fitted, max_float, is_whole_piece)
   threading_sheet("Tweed", fitted, findings)
 }
 

@@ -30,6 +30,13 @@ pub proof fn covers_the_whole_thread(
   }
 }
 
+// A float still covers its thread if only some of its blanks are taken to be blank.
+pub proof fn covers_with_fewer_blanks(float: Float, thread: [Bool], blanks: [Bool], fewer: [Bool]) {
+  require float.covers(thread, blanks), fewer.size == blanks.size
+  require every at, is_blank in fewer { blanks[at] or not is_blank }
+  claim float.covers(thread, fewer)
+}
+
 proof fn no_loose_length_is_longer(
   line: [Bool?],
   extent: Extent,
