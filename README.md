@@ -67,6 +67,37 @@ The sheet then gives each part in turn, shortened to its own repeat. Its treadli
 - A blank first or last end in a border is a floating selvedge, and gets no warning.
 - The fitted draft is the same file with and without the option, and takes about as long.
 
+## Your loom's shed
+`--shed rising` says that your pedals raise their shafts, as on a jack loom, and `--shed sinking` that
+they sink them. The draft is then tied up so that you weave it face up. Without the option, it keeps
+its own shed. This twill's four pedals sink shafts 1, 2, 3 and 4 in turn.
+
+    $ out/loomfit examples/twill.wif fitted --shafts 4 --pedals 6 --shed rising
+    Fitted from 4 shafts to 4 shafts and 4 pedals.
+    Changed from a sinking shed to a rising shed.
+    The cloth is 12 ends by 8 picks, and its repeat is 4 ends by 4 picks.
+    The longest warp float is 3.
+    The longest weft float is 3.
+    Wrote fitted/twill-fitted.wif and fitted/twill-threading.txt.
+
+It keeps its threading and treadling, and the sheet's tie-up is:
+
+    Pedal  Raises shafts
+        1  2 3 4
+        2  1 3 4
+        3  1 2 4
+        4  1 2 3
+
+With the other shed, each pick has to move just the ends that it left alone. That can take more of
+your loom, and the draft is refused if it then won't fit.
+- **Blank ends take a shaft,** which every pick moves, so that they stay on the same side of the cloth.
+  That goes for empty dents and floating selvedges too, which are then warned of as never tied down.
+  Likewise a blank pick has to move every end. They all still count as blanks when floats are measured.
+- An end that always moved becomes blank and gets no shaft, and a pick that moved every end becomes
+  blank and gets no pedal. So a float that they held may be given as longer than without the option.
+- Ends on several shafts will usually need a shaft for each way that they move.
+- A treadling for two feet may need more pedals, or come out as a different treadling.
+
 ## What could surprise you
 - **It replaces files without asking.** Fitting tweed.wif replaces any tweed-fitted.wif and
   tweed-threading.txt in the folder, even another pattern's, or one that you edited.
@@ -95,8 +126,8 @@ The sheet then gives each part in turn, shortened to its own repeat. Its treadli
 ## How sure it is
 **Checked on every run.** Before it's saved, the new draft is read back. It must have the same
 thread on top and the same colors at every crossing, and need no more shafts, pedals or feet than
-you gave. It's proved that this check accepts exactly such drafts, and that nothing is saved until
-it has passed.
+you gave. It's proved that this check accepts exactly such drafts. The draft must also have the shed
+that you gave, or else its own. It's proved that nothing is saved until it has passed both.
 
 **Proved.** These start from the drafts as they were read, so none of them shows that reading is right.
 - The draft that's saved is a checked fit of the file that you named, to the loom that you gave. The
@@ -106,12 +137,14 @@ it has passed.
 - With `--borders`, the body is the longest stretch with a repeat, and the first of equals. A
   direction has borders just when that's more than half of its threads, and not all. Border, body and
   border follow on from the first thread to the last, and each one's repeat makes all of it. The
-  floating selvedges are just the blank first and last ends that are in a border. That the summary
-  and the sheet print these rightly is only tested.
+  floating selvedges are just the first and last ends that are in a border and that the fitted draft
+  never moves. That the summary and the sheet print these rightly is only tested.
 - The float that's measured for each thread is its longest, on either side of the cloth, counting
   those that run past blanks, and over the repeat's edge or through a border's join. No loose length
   anywhere in the whole cloth is longer than is measured for its thread, whether each blank is a
-  thread or a gap.
+  thread or a gap. Where the shed was changed, the blanks are just those of the two drafts together.
+- Where the shed was changed, the summary's second line says so, and which way. That it's never said
+  otherwise is only tested.
 - "The longest warp float is ..." gives the longest on any end that's ever tied down, and likewise
   for the weft. There's a warning just when some thread other than a floating selvedge is over the
   limit or never tied down. It says how many are, in the repeat or, where there are borders, in the
@@ -140,8 +173,10 @@ it has passed.
   Refusals for pedals are compared with trying every tie-up, on four shafts. That leaves out a search
   that gives up.
 - The sheet's tie-up, threading, treadling and colors. A test follows them as a weaver would, on
-  generated drafts with and without borders, and has to get the fitted draft.
+  generated drafts with and without borders, and has to get the fitted draft. That includes whether it
+  says "Raises shafts" or "Sinks shafts".
 - That `--borders` changes neither the fitted draft nor any refusal.
+- That `--shed` changes nothing if the draft has that shed already.
 - The other messages, the exit codes, and the defaults of two feet and a float of 7.
 - That a crash, or two runs at once, can't leave a sheet beside the wrong draft.
 
