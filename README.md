@@ -130,34 +130,34 @@ you gave. It's proved that this check accepts exactly such drafts. The draft mus
 that you gave, or else its own. It's proved that nothing is saved until it has passed both.
 
 **Proved.** These start from the drafts as they were read, so none of them shows that reading is right.
-- The draft that's saved is a checked fit of the file that you named, to the loom that you gave. The
-  sheet and the printed summary are made from that same fit, with your `--max-float` and `--borders`.
-- The repeat, woven over and over, gives every end and pick of the fitted draft, and no shorter one
-  that comes twice in full does. That its size is printed rightly is only tested.
-- With `--borders`, the body is the longest stretch with a repeat, and the first of equals. A
-  direction has borders just when that's more than half of its threads, and not all. Border, body and
-  border follow on from the first thread to the last, and each one's repeat makes all of it. The
-  floating selvedges are just the first and last ends that are in a border and that the fitted draft
-  never moves. That the summary and the sheet print these rightly is only tested.
-- The float that's measured for each thread is its longest, on either side of the cloth, counting
-  those that run past blanks, and over the repeat's edge or through a border's join. No loose length
-  anywhere in the whole cloth is longer than is measured for its thread, whether each blank is a
-  thread or a gap. Where the shed was changed, the blanks are just those of the two drafts together.
-- Where the shed was changed, the summary's second line says so, and which way. That it's never said
-  otherwise is only tested.
-- "The longest warp float is ..." gives the longest on any end that's ever tied down, and likewise
-  for the weft. There's a warning just when some thread other than a floating selvedge is over the
-  limit or never tied down. It says how many are, in the repeat or, where there are borders, in the
-  cloth. Every run that succeeds prints this summary.
-- The sheet has that summary too, and a line for each of those threads, with its float's length. It
-  may leave out a body's later repeats, which have the same floats as its first. That it lists no
-  others, and the side and the place that a line gives, are only tested.
-- Heddles are counted on every shaft that an end is on. That the sheet shows those counts, for the
-  whole cloth, is only tested.
+And most are about what's worked out. The wording of the summary and the sheet, and any number in them
+that isn't named here, are only tested.
+- The saved draft is a checked fit of the file that you named, to the loom that you gave. The sheet
+  and the summary come from that same fit, with your `--max-float` and `--borders`.
+- The repeat, woven over and over, gives every end and pick of the fitted draft. No shorter one that
+  comes twice in full does.
+- With `--borders`, the body is the longest stretch with a repeat, or the first if there's a tie. There
+  are borders just when the body is more than half of the threads, but not all of them. Border, body
+  and border, each woven from its own repeat, give every thread in order.
+- An end is a floating selvedge just when it's the first or last, it's in a border, and the fitted
+  draft never moves it.
+- No loose length, on either side of the cloth, is longer than the float that's measured for its
+  thread. That holds over the repeat's edge, through a border's join, and past blanks, whether they're
+  threads or gaps. If the shed was changed, a thread is blank if it's blank in either draft.
+- Nor is a float measured longer than the thread's longest. But that it stops at the cloth's edge,
+  where there are borders, is only tested.
+- Every run that succeeds prints the summary. It gives the longest warp float and the longest weft
+  float, among the threads that are ever tied down.
+- The summary has a warning just when a thread, other than a floating selvedge, floats too far or is
+  never tied down. The warning says how many do, in the repeat or, where there are borders, in the
+  whole cloth.
+- The sheet has the summary too, and a line for each of those threads, with its float's length. It may
+  leave out a body's later repeats, whose floats are the same as in its first.
+- Heddles are counted on every shaft that an end is on.
 - No file is replaced or removed until the system has said that it isn't the draft being read. That
   doesn't cover another program moving files at the same moment.
-- The old sheet is removed before the draft is saved, and the new sheet is saved only after it. A
-  run that succeeds has saved both. Their names are only tested.
+- The old sheet is removed first, then the draft is saved, and then the new sheet. A run that succeeds
+  has saved both.
 
 **Only tested.**
 - Reading WIF, which the check relies on for both drafts. Generated drafts are written in many ways
@@ -177,7 +177,10 @@ that you gave, or else its own. It's proved that nothing is saved until it has p
   says "Raises shafts" or "Sinks shafts".
 - That `--borders` changes neither the fitted draft nor any refusal.
 - That `--shed` changes nothing if the draft has that shed already.
-- The other messages, the exit codes, and the defaults of two feet and a float of 7.
+- That the summary's second line tells of a change of shed, and which way, just when there was one.
+- That the sheet lists no other floats than the long ones, and the side and the place that it gives.
+- The other messages, the files' names, the exit codes, and the defaults of two feet and a
+  float of 7.
 - That a crash, or two runs at once, can't leave a sheet beside the wrong draft.
 
 NOTES.md has the choices that were made where SPEC.md is silent.
