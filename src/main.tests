@@ -643,3 +643,44 @@ test "whatever fails, a sheet is only ever beside its own draft" with scenarios 
     expect [wide, other, (wide.0, none), (other.0, none)].has(outputs())
   })
 }
+
+// A sinking twill of three repeats by two, whose color table has a third color to spare.
+fn sent_twill() -> Text {
+  "[WARP]\nThreads=12\nColor=1\n[WEFT]\nThreads=8\nColor=2\n"
+    + "[COLOR PALETTE]\nEntries=3\nRange=0,255\n[COLOR TABLE]\n1=0,0,0\n2=255,255,255\n3=90,60,30\n"
+    + file_of(sinking_twill()).cut_text("[WARP COLORS]").0
+}
+
+const wrote_sent = "Wrote out/sent-fitted.wif and out/sent-threading.txt.\n"
+
+const sent_twill_summary = """
+  Fitted from 4 shafts to 4 shafts and 4 pedals.
+  The cloth is 12 ends by 8 picks, and its repeat is 4 ends by 4 picks.
+  The longest warp float is 3.
+  The longest weft float is 3.
+
+  """
+
+test "a misspelled key is named, and not guessed at" with scenarios {
+  with_tool(() => {
+    write_file("sent.wif", sent_twill().replace("Rising Shed=no", "RisingShed=false"))
+    expect run_command("sent.wif out --shafts 4 --pedals 6 --shed rising") == CommandResult {
+      stdout: sent_twill_summary + wrote_sent,
+      stderr: "Warning: ignored RisingShed in [WEAVING].\n",
+    }
+  })
+}
+
+test "a misspelled section is named, and so is a note that looks like a heading" with scenarios {
+  with_tool(() => {
+    (extra, name) = each(
+      ("[WARP COLOURS]\n1=3\n2=3\n", "[WARP COLOURS]"),
+      ("[NOTES]\n1=Sett at 18 ends an inch\n[see over]\n2=Full it well\n", "[see over]"),
+    )
+
+    expect run_on(sent_twill() + extra) == CommandResult {
+      stdout: sent_twill_summary + wrote_sent,
+      stderr: "Warning: ignored {name}.\n",
+    }
+  })
+}
