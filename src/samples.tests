@@ -80,6 +80,20 @@ pub const twill_file = """
 
   """
 
+// This is written out from NOTES.md, and mustn't use `carried_sections`.
+pub fn sections_to_keep() -> List<Text> {
+  var names: List<Text> = ["TEXT", "NOTES", "COLOR PALETTE", "COLOR TABLE"]
+  for side in ["WARP", "WEFT"] {
+    for kind in ["COLORS", "SYMBOLS", "SYMBOL PALETTE", "SYMBOL TABLE"] {
+      names.push("{side} {kind}")
+    }
+
+    for kind in ["SPACING", "THICKNESS"] { names.append(["{side} {kind}", "{side} {kind} ZOOM"]) }
+  }
+
+  names
+}
+
 // What the weaver may say of the loom's shed.
 pub const shed_options: List<Shed?> = [none, some(:rising), some(:sinking)]
 

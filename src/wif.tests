@@ -1,5 +1,5 @@
 import random
-import ./samples { Number, Sketch, picture, twill, twill_file }
+import ./samples { Number, Sketch, picture, sections_to_keep, twill, twill_file }
 
 const twill_picture = "||-- -||- --|| |--|"
 const twill_liftplan = "[LIFTPLAN]\n1=1,2\n2=2,3\n3=3,4\n4=4,1\n"
@@ -134,20 +134,6 @@ test "what's written reads back the same, with its yarns and notes but nothing p
   expect written.contains("Title=Twill; 100% wool\n") and written.contains("1=Waulk well\n")
   expect written.contains("\nWARP SPACING=true\n") and written.contains("[WARP SPACING]\n2=0.5\n")
   expect not written.contains("PRIVATE")
-}
-
-// This is written out from NOTES.md, and mustn't use `carried_sections`.
-fn sections_to_keep() -> List<Text> {
-  var names: List<Text> = ["TEXT", "NOTES", "COLOR PALETTE", "COLOR TABLE"]
-  for side in ["WARP", "WEFT"] {
-    for kind in ["COLORS", "SYMBOLS", "SYMBOL PALETTE", "SYMBOL TABLE"] {
-      names.push("{side} {kind}")
-    }
-
-    for kind in ["SPACING", "THICKNESS"] { names.append(["{side} {kind}", "{side} {kind} ZOOM"]) }
-  }
-
-  names
 }
 
 test "the title, notes, colors, symbols, spacing and thickness are all kept, and nothing else" {
