@@ -24,6 +24,7 @@
 8. The fitted draft is the same file with and without `--borders`, and so is any refusal.
 9. With `--shed`, I'm never handed a draft or a sheet for the other shed.
 10. If the draft has that shed already, `--shed` changes no file and no message.
+11. A section that's ignored is always named, unless it's private or switched off.
 
 ## Reading a draft
 - A file is UTF-16 if it has that byte-order mark, or else UTF-8 if it can be, or else Windows-1252.
@@ -33,6 +34,10 @@
   next. It's skipped unread up to the next heading, and may come twice. Line numbers in messages are
   those of the file. Its bytes still count toward the file's encoding and size.
 - Any line that starts with `[...]` is a heading, so it ends the notes or a private section.
+- An ignored name is given without the spaces around it, and with its control characters replaced.
+  The keys of an ignored or switched-off section aren't named. A tie-up, a treadling or a liftplan is
+  never named, even if it's unused. An unknown key in [WARP] or [WEFT] is named, but is still copied
+  to the fitted draft.
 - A file is refused as cut short if [CONTENTS] lists a section that it lacks, and that section bears
   on the crossings or the colors. A cut in the last section gets no warning of its own, since WIF has
   no end mark and lets lines be left out.

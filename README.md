@@ -98,6 +98,25 @@ your loom, and the draft is refused if it then won't fit.
 - Ends on several shafts will usually need a shaft for each way that they move.
 - A treadling for two feet may need more pedals, or come out as a different treadling.
 
+## Names that are ignored
+A misspelled name isn't guessed at. The draft is fitted without it, and a run that succeeds names each
+one on standard error, in the file's order and spelling.
+
+    Warning: ignored RisingShed in [WEAVING].
+    Warning: ignored [WARP COLOURS].
+
+These are the names that are checked. The case of letters doesn't matter.
+- **Sections.** Any but these is named, unless it's private or [CONTENTS] switches it off:
+  - WIF, CONTENTS, TEXT, NOTES, COLOR PALETTE and COLOR TABLE
+  - WEAVING, WARP, WEFT, THREADING, TIEUP, TREADLING and LIFTPLAN
+  - WARP or WEFT, followed by COLORS, SYMBOLS, SYMBOL PALETTE, SYMBOL TABLE, SPACING, SPACING ZOOM,
+    THICKNESS or THICKNESS ZOOM
+- **Keys in [WEAVING].** Any but Shafts, Treadles and Rising Shed is named.
+- **Keys in [WARP] and [WEFT].** Any but Threads, Color, Units, Spacing, Thickness, Spacing Zoom,
+  Thickness Zoom, Symbol and Symbol Number is named.
+
+The keys of other sections aren't checked, so a misspelled Title or Range gets no warning.
+
 ## What could surprise you
 - **It replaces files without asking.** Fitting tweed.wif replaces any tweed-fitted.wif and
   tweed-threading.txt in the folder, even another pattern's, or one that you edited.
@@ -120,8 +139,9 @@ your loom, and the draft is refused if it then won't fit.
 - **A private section's bytes still count toward the file's encoding and size,** though it's skipped.
   A byte there that isn't UTF-8 has the whole file read as Windows-1252, which garbles the accents in
   a UTF-8 title or note. Its bytes also count toward the limit of one thread for each byte of the file.
-- **Two things are read silently.** A section that [CONTENTS] doesn't list still counts. A line that
-  starts with `[...]` begins a new section, so in [NOTES] it drops the later notes.
+- **A section that [CONTENTS] doesn't list still counts,** with no warning.
+- **A line that starts with `[...]` begins a new section.** So `[see over]` in [NOTES] drops the later
+  notes, and is named as ignored.
 
 ## How sure it is
 **Checked on every run.** Before it's saved, the new draft is read back. It must have the same
@@ -169,6 +189,7 @@ that isn't named here, are only tested.
 - That a file which was cut short is refused, if its [CONTENTS] lists a section of the cloth that was
   lost. A cut in the last such section, or after it, can go unnoticed.
 - That the title, notes, symbols, spacing and thickness are kept.
+- That each ignored section and key is named, and no other.
 - That a draft is refused only if its combined shafts are too many, or no tie-up weaves it on them.
   Refusals for pedals are compared with trying every tie-up, on four shafts. That leaves out a search
   that gives up.

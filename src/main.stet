@@ -178,6 +178,7 @@ fn run(options: Options) {
     fail Failure { trouble: :not_written, message: e.unquoted() }
   }
 
+  for ignored in source.ignored() { io.print_error(report.ignored_warning(ignored)) }
   Console.print("{report.summary(fitted, findings)}Wrote {draft.path} and {sheet.path}.")
 }
 

@@ -600,6 +600,25 @@ test "a bad file can't send commands to the terminal" with scenarios {
   })
 }
 
+test "nor can a name that's ignored" with scenarios {
+  with_tool(() => {
+    file = twill_file.replace("Shafts=4", "Shafts=4\n\x1b[31m=1") + "[\x1b[2J]\n"
+    expect run_on(file).stderr
+      == "Warning: ignored \u{fffd}[31m in [WEAVING].\nWarning: ignored [\u{fffd}[2J].\n"
+  })
+}
+
+test "nothing is named in a section that's switched off, or by a run that fails" with scenarios {
+  with_tool(() => {
+    file = twill_file.replace("[WARP]\n", "[WARP]\nColour=2\n")
+    expect run_on(file.replace("THREADING=yes", "Warp=no")).stderr == ""
+    expect run_on(file).stderr == "Warning: ignored Colour in [WARP].\n"
+
+    failed = run_command("sent.wif {each("out --shafts 3", "letter.txt --shafts 4")} --pedals 6")
+    expect failed.exit_code != 0 and not failed.stderr.contains("Warning")
+  })
+}
+
 test pattern_name {
   "a.wif/tweed.WIF" => "tweed"
   "tweed.wif.txt"   => "tweed.wif.txt"

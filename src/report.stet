@@ -1,4 +1,5 @@
 // Tells the weaver how a fit came out, or why there isn't one.
+import printf
 import unicode
 import ./borders { Part, find_body }
 import ./draft { Draft, End, Shed }
@@ -11,6 +12,7 @@ import ./loom { Loom }
 import ./pedals { TooFewPedals }
 import ./repeat { one_repeat }
 import ./shafts { Group, Rethreaded }
+import ./wif { Ignored }
 
 // What was found out about a fitted draft. A direction has a body only if it has borders. Then it
 // has no repeat as a whole, so `tile` and `floats` have all of its threads.
@@ -262,6 +264,11 @@ fn float_warning(thread: Str, floats: [Float], max_float: Int, body: Part?) -> T
   endless = floats.count(float => float.run is none)
   untied = if endless > 0 { ", including {endless} never tied down" } else { "" }
   "Warning: {threads} further than {max_float}{untied}.\n"
+}
+
+pub fn ignored_warning(ignored: Ignored) -> Text {
+  key_in = if ignored.key is some(key) { "{key} in " } else { "" }
+  printf.replace_control_chars("Warning: ignored {key_in}[{ignored.section}].")
 }
 
 // An end that's on several shafts takes a heddle on each of them.

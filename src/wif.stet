@@ -204,6 +204,52 @@ const carried_sections: List<Text> = [
   "WEFT THICKNESS ZOOM",
 ]
 
+// A section that's neither read nor kept, or else a key that a section shouldn't have. The names
+// are spelled as in the file.
+pub data Ignored { section: Text, key: Text? = none }
+
+// Returns them in the file's order.
+pub fn Wif.ignored(self) -> List<Ignored> {
+  var ignored = List<Ignored>()
+  for section in @sections.list() {
+    name = section.name.upper_ascii()
+    if not (name is "WIF" | "CONTENTS" or cloth_sections.has(name) or carried_sections.has(name)) {
+      ignored.push(Ignored { section: section.name })
+    }
+
+    for entry in section.entries {
+      if is_unknown_key(name, entry.key.upper_ascii()) {
+        ignored.push(Ignored { section: section.name, key: entry.key })
+      }
+    }
+  }
+
+  ignored
+}
+
+const weaving_keys: List<Text> = ["SHAFTS", "TREADLES", "RISING SHED"]
+
+const side_keys: List<Text> = [
+  "THREADS",
+  "COLOR",
+  "UNITS",
+  "SPACING",
+  "THICKNESS",
+  "SPACING ZOOM",
+  "THICKNESS ZOOM",
+  "SYMBOL",
+  "SYMBOL NUMBER",
+]
+
+// Both names are in capitals.
+fn is_unknown_key(section: Str, key: Str) -> Bool {
+  match section {
+    "WEAVING" => not weaving_keys.has(key)
+    "WARP" | "WEFT" => not side_keys.has(key)
+    else => false
+  }
+}
+
 // Writes the draft's threading, tie-up and treadling. The yarns, with their colors, and the
 // designer's notes come from `source`.
 pub fn write_wif(draft: Draft, source: Sections) -> Text {
@@ -217,7 +263,11 @@ pub fn write_wif(draft: Draft, source: Sections) -> Text {
     side_section(source, "WEFT", draft.picks.size),
   ].list()
 
-  body.append(source.list().filter(section => carried_sections.has(section.name)))
+  for section in source.list() {
+    name = section.name.upper_ascii()
+    if carried_sections.has(name) { body.push(Section { name, entries: section.entries }) }
+  }
+
   body.push(list_section("THREADING", draft.ends.map(end => end.shafts)))
   body.push(list_section("TIEUP", draft.ties()))
   body.push(list_section("TREADLING", draft.picks.map(pick => pick.pedals)))

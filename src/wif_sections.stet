@@ -12,7 +12,7 @@ pub fn Sections.new(all: [Section]) -> Sections {
   for section in all {
     name = section.name.upper_ascii()
     if sections.by_name.has(name) { fail BadDraft { reason: "there are two [{name}] sections" } }
-    sections.by_name[name] = Section { name, entries: section.entries }
+    sections.by_name[name] = section
   }
 
   for name in sections.by_name.keys() {
@@ -23,7 +23,7 @@ pub fn Sections.new(all: [Section]) -> Sections {
   sections
 }
 
-// The names are in capitals.
+// They're in the file's order and spelling.
 pub fn Sections.list(self) -> List<Section> { @by_name.values() }
 
 pub fn Sections.has(self, section: Str) -> Bool { @by_name.has(section) }
