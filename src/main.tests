@@ -824,3 +824,26 @@ test "just what's ignored is named, in the file's order and spelling, and it cha
     expect read_wif(read_file("out/sent-fitted.wif") else "").draft == cloth
   })
 }
+
+const tabby_liftplan = "[WIF]\n[WEAVING]\nShafts=2\n[THREADING]\n1=1\n2=2\n[LIFTPLAN]\n1=1\n2=2\n"
+
+fn tabby_fitted() -> CommandResult {
+  CommandResult {
+    stdout: """
+      Fitted from 2 shafts to 2 shafts and 2 pedals.
+      The cloth is 2 ends by 2 picks, and its repeat is 2 ends by 2 picks.
+      The longest warp float is 1.
+      The longest weft float is 1.
+      {wrote_sent}
+      """,
+  }
+}
+
+test "an unused treadling adds no picks to a liftplan, with no tie-up or an empty one"
+    with scenarios {
+  with_tool(() => {
+    file = tabby_liftplan.replace("Shafts=2", "Shafts=2\nTreadles=2")
+      + "[TREADLING]\n1=0\n2=0\n3=0\n4=0\n"
+    expect run_on(file + each("", "[TIEUP]\n")) == tabby_fitted()
+  })
+}
