@@ -357,6 +357,43 @@ test "with no count, the one that moves no shaft adds no picks" {
   expect picture(read_wif(file).draft) == twill_picture
 }
 
+// A tie-up and a treadling that move no shaft between them. A pedal may be tied up or be pressed,
+// but not both. Either section may have no lines, or be missing.
+data Unused { ties: List<List<Number>>?, presses: List<List<Number>>?, far_line: u16? }
+
+fn Unused.sections(self, dialect: Dialect) -> Text {
+  ties = (@ties else []).first_items(6).map(shafts => shafts.map(shaft => Int(shaft)))
+  presses = (@presses else []).map(pedals => {
+    pedals.map(pedal => Int(pedal)).filter(pedal => pedal > ties.size or ties[pedal - 1].is_empty())
+  })
+
+  var text = ""
+  if @ties is not none { text.add(dialect.section("TIEUP", ties)) }
+  if @presses is not none {
+    text.add(dialect.section("TREADLING", presses))
+    if @far_line is some(gap) { text.add("{presses.size + 1 + Int(gap)}=0\n") }
+  }
+
+  text
+}
+
+test "an unused tie-up and treadling never change the cloth of a liftplan" (
+  sketch: Sketch,
+  dialect: Dialect,
+  unused: Unused,
+) {
+  meant = sketch.draft()
+  lifts = Plan.as_meant.lifts(meant)
+  if meant.ends.is_empty() or lifts.all(lift => lift.is_empty()) { return }
+
+  // The color past the last pick is no color at all, and would be refused if that pick were woven.
+  in_full = Dialect { ..dialect, blank: :zero }
+  alone = "[WIF]\n[WEAVING]\nShafts=6\nTreadles=6\n[WEFT COLORS]\n1=2\n{lifts.size + 1}=none\n"
+    + in_full.section("THREADING", meant.ends.map(end => end.shafts))
+    + in_full.section("LIFTPLAN", lifts)
+  expect read_wif(alone + unused.sections(dialect)).draft == read_wif(alone).draft
+}
+
 test "a liftplan that moves only a shaft with no ends doesn't give way" {
   expect refusal("[WEAVING]\nShafts=4", "[LIFTPLAN]\n1=5\n[WEAVING]\nShafts=5")
     == "[TREADLING] and [LIFTPLAN] weave different cloth, first at pick 1"
