@@ -25,6 +25,7 @@
 9. With `--shed`, I'm never handed a draft or a sheet for the other shed.
 10. If the draft has that shed already, `--shed` changes no file and no message.
 11. A section that's ignored is always named, unless it's private or switched off.
+12. An unused tie-up and treadling never change the cloth of a liftplan.
 
 ## Reading a draft
 - A file is UTF-16 if it has that byte-order mark, or else UTF-8 if it can be, or else Windows-1252.
@@ -49,7 +50,7 @@
 - A treadling or a liftplan that has no lines counts as missing. If a file has both, and only one
   moves a shaft in any pick, that one is used. With no `Threads`, it alone says how many picks there
   are. If both move shafts and they weave different cloth, the file is refused, and the message names
-  the first pick that differs.
+  the first pick that differs. A treadling with no tie-up moves no shaft.
 - Colors are told apart by their numbers, and needn't be in the color table.
 - In [WARP], [WEFT], [WARP COLORS] and [WEFT COLORS], a color's number may be followed by its red,
   green and blue, as in `Color=1,74,56,42`. The draft is refused unless the color table gives that

@@ -185,7 +185,7 @@ that isn't named here, are only tested.
   reader. Both cover default colors, ends on several shafts or none, and several pedals at once. No
   files from other weaving programs have been tried.
 - That private sections and shades don't change the cloth, and which of a treadling and a liftplan
-  is used.
+  is used. That an unused tie-up and treadling don't change a liftplan's cloth.
 - That a file which was cut short is refused, if its [CONTENTS] lists a section of the cloth that was
   lost. A cut in the last such section, or after it, can go unnoticed.
 - That the title, notes, symbols, spacing and thickness are kept.

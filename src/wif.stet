@@ -17,13 +17,28 @@ fn read_draft(sections: Sections, file_size: Int) -> Draft {
 
   check_nothing_is_lost(sections)
   shafts = loom_count(sections, "Shafts", "shaft")
-  ends = Count { size: thread_count(sections, "WARP", ["THREADING"], file_size), noun: "end" }
-  picks = Count {
-    size: thread_count(sections, "WEFT", ["TREADLING", "LIFTPLAN"], file_size),
-    noun: "pick",
+  ends = Count { size: thread_count(sections, "WARP", ["THREADING"]), noun: "end" }
+  check_file_can_hold("WARP", ends.size, file_size)
+  listed = Count { size: thread_count(sections, "WEFT", ["TREADLING", "LIFTPLAN"]), noun: "pick" }
+  threading = sections.lists("THREADING", ends, shafts)
+  treadling = read_treadling(sections, shafts, listed)
+  lifts = sections.lists("LIFTPLAN", listed, shafts)
+  if treadling is none and sections.entries("LIFTPLAN").is_empty() {
+    fail BadDraft { reason: "there's no [LIFTPLAN], and no [TREADLING] with a [TIEUP]" }
   }
 
-  threading = sections.lists("THREADING", ends, shafts)
+  // Some programs fill the one that they don't use with zeros. Its lines aren't picks.
+  is_treadled = treadling?.moves_a_shaft() else false
+  is_lifted = not lifts.is_empty()
+  is_lifted_alone = is_lifted and not is_treadled
+  pick_count = if is_lifted_alone {
+    thread_count(sections, "WEFT", ["LIFTPLAN"])
+  } else {
+    listed.size
+  }
+
+  check_file_can_hold("WEFT", pick_count, file_size)
+
   shades = sections.numbered("COLOR TABLE")
   warp_colors = thread_colors(sections, "WARP", ends.size, shades)
   threaded = Draft {
@@ -34,32 +49,22 @@ fn read_draft(sections: Sections, file_size: Int) -> Draft {
       shafts: threading.get(x + 1) else [],
       color: warp_colors[x],
     }),
-    picks: thread_colors(sections, "WEFT", picks.size, shades)
+    picks: thread_colors(sections, "WEFT", pick_count, shades)
       .map(color => Pick { pedals: [], color }),
     tie_up: Map(),
     palette: Palette { range: sections.value("COLOR PALETTE", "Range"), colors: shades },
   }
 
-  treadled = with_treadling(threaded, sections, shafts, picks)
-  lifted = with_liftplan(threaded, sections, shafts, picks)
-  if treadled is some(a) and lifted is some(b) {
-    // Some programs fill the one that they don't use with zeros. Its lines aren't picks.
-    if moves_a_shaft(a) != moves_a_shaft(b) {
-      (used, listing) = if moves_a_shaft(a) { (a, "TREADLING") } else { (b, "LIFTPLAN") }
-      count = thread_count(sections, "WEFT", [listing], file_size)
-      return Draft { ..used, picks: used.picks[..count] }
-    }
-
-    check_picks_agree(a, b)
+  if is_lifted_alone { return with_liftplan(threaded, lifts) }
+  used = treadling else return with_liftplan(threaded, lifts)
+  treadled = with_treadling(threaded, used)
+  if is_lifted { check_picks_agree(treadled, with_liftplan(threaded, lifts)) }
+  if is_treadled and not is_lifted {
+    count = thread_count(sections, "WEFT", ["TREADLING"])
+    return Draft { ..treadled, picks: treadled.picks[..count] }
   }
 
   treadled
-    else lifted
-    else fail BadDraft { reason: "there's no [LIFTPLAN], and no [TREADLING] with a [TIEUP]" }
-}
-
-fn moves_a_shaft(draft: Draft) -> Bool {
-  draft.picks.any(pick => not draft.shafts_moved_by(pick.pedals).is_empty())
 }
 
 fn check_picks_agree(treadled: Draft, lifted: Draft) {
@@ -105,17 +110,18 @@ fn loom_count(sections: Sections, key: Str, noun: Str) -> Count {
 }
 
 // If the file doesn't say how many threads there are, they run to the last one that it lists.
-fn thread_count(sections: Sections, side: Str, listings: [Str], file_size: Int) -> Int {
+fn thread_count(sections: Sections, side: Str, listings: [Str]) -> Int {
   last_listed = listings.flat_map(name => sections.numbered(name).keys()).max()
   count = sections.number(side, "Threads") else last_listed else 0
   if count == 0 { fail BadDraft { reason: "[{side}] has no threads" } }
-
-  // Otherwise one mistyped number could use up all the memory.
-  if count > file_size {
-    fail BadDraft { reason: "[{side}] has {count} threads, far more than the file describes" }
-  }
-
   count
+}
+
+// Otherwise one mistyped number could use up all the memory.
+fn check_file_can_hold(side: Str, threads: Int, file_size: Int) {
+  if threads > file_size {
+    fail BadDraft { reason: "[{side}] has {threads} threads, far more than the file describes" }
+  }
 }
 
 fn thread_colors(sections: Sections, side: Str, count: Int, shades: Map<Int, Text>) -> List<Int?> {
@@ -154,28 +160,33 @@ fn parse_shade(text: Str) -> (Int, Int, Int)? {
   (red, green, blue)
 }
 
-fn with_treadling(threaded: Draft, sections: Sections, shafts: Count, picks: Count) -> Draft? {
+// The maps leave out a pedal that's tied to no shaft, and a pick that presses no pedal.
+data Treadling { pedal_count: Int, tie_up: Map<Int, List<Int>>, presses: Map<Int, List<Int>> }
+
+fn Treadling.moves_a_shaft(self) -> Bool {
+  @presses.any((_, pedals) => pedals.any(pedal => @tie_up.has(pedal)))
+}
+
+fn read_treadling(sections: Sections, shafts: Count, picks: Count) -> Treadling? {
   if ["TIEUP", "TREADLING"].any(name => sections.numbered(name).is_empty()) { return none }
   pedals = loom_count(sections, "Treadles", "treadle")
-  var draft = Draft {
-    ..threaded,
+  Treadling {
     pedal_count: pedals.size,
     tie_up: sections.lists("TIEUP", pedals, shafts),
+    presses: sections.lists("TREADLING", picks, pedals),
   }
+}
 
-  for pick, pressed in sections.lists("TREADLING", picks, pedals) {
-    draft.picks[pick - 1].pedals = pressed
-  }
-
+fn with_treadling(threaded: Draft, treadling: Treadling) -> Draft {
+  var draft = Draft { ..threaded, pedal_count: treadling.pedal_count, tie_up: treadling.tie_up }
+  for pick, pressed in treadling.presses { draft.picks[pick - 1].pedals = pressed }
   draft
 }
 
 // A liftplan lists the shafts of each pick, which is like giving each pick a pedal of its own.
-fn with_liftplan(threaded: Draft, sections: Sections, shafts: Count, picks: Count) -> Draft? {
-  if sections.numbered("LIFTPLAN").is_empty() { return none }
-  tie_up = sections.lists("LIFTPLAN", picks, shafts)
-  var draft = Draft { ..threaded, pedal_count: picks.size, tie_up }
-  for y in 0..picks.size { draft.picks[y].pedals = [y + 1] }
+fn with_liftplan(threaded: Draft, lifts: Map<Int, List<Int>>) -> Draft {
+  var draft = Draft { ..threaded, pedal_count: threaded.picks.size, tie_up: lifts }
+  for y in 0..draft.picks.size { draft.picks[y].pedals = [y + 1] }
   draft
 }
 
