@@ -847,3 +847,16 @@ test "an unused treadling adds no picks to a liftplan, with no tie-up or an empt
     expect run_on(file + each("", "[TIEUP]\n")) == tabby_fitted()
   })
 }
+
+test "a liftplan needs no Treadles for a tie-up and a treadling of zeros" with scenarios {
+  with_tool(() => {
+    expect run_on(tabby_liftplan + "[TIEUP]\n1=0\n[TREADLING]\n1=0\n2=0\n3=0\n") == tabby_fitted()
+  })
+}
+
+test "a treadling that moves a shaft needs Treadles, even beside a liftplan" with scenarios {
+  with_tool(() => {
+    expect run_on(tabby_liftplan + "[TIEUP]\n1=1\n2=2\n[TREADLING]\n1=1\n2=2\n")
+      == refused(2, "sent.wif can't be read as a draft: [WEAVING] has no Treadles")
+  })
+}
