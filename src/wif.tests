@@ -388,10 +388,45 @@ test "an unused tie-up and treadling never change the cloth of a liftplan" (
 
   // The color past the last pick is no color at all, and would be refused if that pick were woven.
   in_full = Dialect { ..dialect, blank: :zero }
-  alone = "[WIF]\n[WEAVING]\nShafts=6\nTreadles=6\n[WEFT COLORS]\n1=2\n{lifts.size + 1}=none\n"
+  alone = "[WIF]\n[WEAVING]\nShafts=6\n{each("Treadles=6\n", "Treadles=\n", "")}"
+    + "[WEFT COLORS]\n1=2\n{lifts.size + 1}=none\n"
     + in_full.section("THREADING", meant.ends.map(end => end.shafts))
     + in_full.section("LIFTPLAN", lifts)
   expect read_wif(alone + unused.sections(dialect)).draft == read_wif(alone).draft
+}
+
+test "Treadles may be left out just when no pedal is read, or only the liftplan moves a shaft" {
+  lines = [none, some(""), some("1=0\n2=0\n"), some("1=1\n2=0\n"), some("1=0\n2=2\n")]
+  (ties, presses, lifts) = (each(lines), each(lines), each(lines))
+  var file = "[WIF]\n[WEAVING]\nShafts=2\nTreadles=2\n[WEFT]\nThreads=2\n[THREADING]\n1=1\n2=2\n"
+  for (name, given) in [("TIEUP", ties), ("TREADLING", presses), ("LIFTPLAN", lifts)] {
+    if given is some(text) { file.add("[{name}]\n{text}") }
+  }
+
+  has_pedals = not lines[..2].has(ties) and not lines[..2].has(presses)
+  is_treadled = lines[3..].has(ties) and presses == ties
+  is_lifted_alone = lines[3..].has(lifts) and not is_treadled
+  without = file.replace("Treadles=2\n", "")
+  if has_pedals and not is_lifted_alone {
+    expect read_wif(without) fails BadDraft { reason: "[WEAVING] has no Treadles" }
+  } else if has_pedals or not lines[..2].has(lifts) {
+    expect read_wif(without).draft == read_wif(file).draft
+  }
+}
+
+test "an unused tie-up or treadling is still refused for a number that's out of range" {
+  (counts, ties, presses, reason) = each(
+    ("", "1=3", "1=0", "[TIEUP] names shaft 3, but the draft has 2"),
+    ("", "0=1\n2=0", "1=0", "[TIEUP] names treadle 0, but the draft has 2"),
+    ("", "1=0", "1=x", "each part of [TREADLING] 1 should be a whole number, not 'x'"),
+    ("[WEFT]\nThreads=2", "1=0", "3=1", "[TREADLING] names pick 3, but the draft has 2"),
+    ("Treadles=1", "2=1", "1=0", "[TIEUP] names treadle 2, but the draft has 1"),
+    ("Treadles=1", "1=0", "1=2", "[TREADLING] names treadle 2, but the draft has 1"),
+    ("Treadles=x", "1=0", "1=0", "[WEAVING] Treadles should be a whole number, not 'x'"),
+  )
+
+  file = "[WIF]\n[WEAVING]\nShafts=2\n{counts}\n[THREADING]\n1=1\n2=2\n[LIFTPLAN]\n1=1\n2=2\n"
+  expect read_wif("{file}[TIEUP]\n{ties}\n[TREADLING]\n{presses}\n") fails BadDraft { reason }
 }
 
 test "a liftplan that moves only a shaft with no ends doesn't give way" {
