@@ -51,6 +51,8 @@
   moves a shaft in any pick, that one is used. With no `Threads`, it alone says how many picks there
   are. If both move shafts and they weave different cloth, the file is refused, and the message names
   the first pick that differs. A treadling with no tie-up moves no shaft.
+- Where only the liftplan moves a shaft, the file needs no `Treadles`. An unused tie-up and treadling
+  that both have lines are still refused for a bad number, or one beyond a count that the file gives.
 - Colors are told apart by their numbers, and needn't be in the color table.
 - In [WARP], [WEFT], [WARP COLORS] and [WEFT COLORS], a color's number may be followed by its red,
   green and blue, as in `Color=1,74,56,42`. The draft is refused unless the color table gives that

@@ -57,7 +57,7 @@ fn read_draft(sections: Sections, file_size: Int) -> Draft {
 
   if is_lifted_alone { return with_liftplan(threaded, lifts) }
   used = treadling else return with_liftplan(threaded, lifts)
-  treadled = with_treadling(threaded, used)
+  treadled = with_treadling(threaded, used, loom_count(sections, "Treadles", "treadle"))
   if is_lifted { check_picks_agree(treadled, with_liftplan(threaded, lifts)) }
   if is_treadled and not is_lifted {
     count = thread_count(sections, "WEFT", ["TREADLING"])
@@ -109,10 +109,15 @@ fn loom_count(sections: Sections, key: Str, noun: Str) -> Count {
   Count { size, noun }
 }
 
+// Returns the highest key of these sections, or 0 if they have no lines.
+fn last_listed(sections: Sections, listings: [Str]) -> Int {
+  listings.flat_map(name => sections.numbered(name).keys()).max() else 0
+}
+
 // If the file doesn't say how many threads there are, they run to the last one that it lists.
 fn thread_count(sections: Sections, side: Str, listings: [Str]) -> Int {
-  last_listed = listings.flat_map(name => sections.numbered(name).keys()).max()
-  count = sections.number(side, "Threads") else last_listed else 0
+  last = last_listed(sections, listings)
+  count = sections.number(side, "Threads") else last
   if count == 0 { fail BadDraft { reason: "[{side}] has no threads" } }
   count
 }
@@ -161,7 +166,7 @@ fn parse_shade(text: Str) -> (Int, Int, Int)? {
 }
 
 // The maps leave out a pedal that's tied to no shaft, and a pick that presses no pedal.
-data Treadling { pedal_count: Int, tie_up: Map<Int, List<Int>>, presses: Map<Int, List<Int>> }
+data Treadling { tie_up: Map<Int, List<Int>>, presses: Map<Int, List<Int>> }
 
 fn Treadling.moves_a_shaft(self) -> Bool {
   @presses.any((_, pedals) => pedals.any(pedal => @tie_up.has(pedal)))
@@ -169,16 +174,19 @@ fn Treadling.moves_a_shaft(self) -> Bool {
 
 fn read_treadling(sections: Sections, shafts: Count, picks: Count) -> Treadling? {
   if ["TIEUP", "TREADLING"].any(name => sections.numbered(name).is_empty()) { return none }
-  pedals = loom_count(sections, "Treadles", "treadle")
+
+  // Only a treadling that's used has to give its count of pedals, and that isn't known yet.
+  count = sections.number("WEAVING", "Treadles")
+  tied = Count { size: count else last_listed(sections, ["TIEUP"]), noun: "treadle" }
+  pressed = Count { size: count else Int.max_value(), noun: "treadle" }
   Treadling {
-    pedal_count: pedals.size,
-    tie_up: sections.lists("TIEUP", pedals, shafts),
-    presses: sections.lists("TREADLING", picks, pedals),
+    tie_up: sections.lists("TIEUP", tied, shafts),
+    presses: sections.lists("TREADLING", picks, pressed),
   }
 }
 
-fn with_treadling(threaded: Draft, treadling: Treadling) -> Draft {
-  var draft = Draft { ..threaded, pedal_count: treadling.pedal_count, tie_up: treadling.tie_up }
+fn with_treadling(threaded: Draft, treadling: Treadling, pedals: Count) -> Draft {
+  var draft = Draft { ..threaded, pedal_count: pedals.size, tie_up: treadling.tie_up }
   for pick, pressed in treadling.presses { draft.picks[pick - 1].pedals = pressed }
   draft
 }
