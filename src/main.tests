@@ -860,3 +860,40 @@ test "a treadling that moves a shaft needs Treadles, even beside a liftplan" wit
       == refused(2, "sent.wif can't be read as a draft: [WEAVING] has no Treadles")
   })
 }
+
+const uneven_ends =
+  "Some ends have their own thickness or spacing, which only the fitted draft shows.\n"
+
+const uneven_picks =
+  "Some picks have their own thickness or spacing, which only the fitted draft shows.\n"
+
+test "cords and spaced picks are told of at the summary's end, and on the sheet" with scenarios {
+  with_tool(() => {
+    write_file("sent.wif", sent_twill() + "[WEFT SPACING]\n4=0.2\n[WARP THICKNESS]\n1=0.5\n7=0.5\n")
+    summary = """
+      Fitted from 4 shafts to 4 shafts and 4 pedals.
+      The cloth is 12 ends by 8 picks, and its repeat is 4 ends by 4 picks.
+      The longest warp float is 3.
+      Warning: 4 ends in each repeat float further than 2.
+      The longest weft float is 3.
+      Warning: 4 picks in each repeat float further than 2.
+      {uneven_ends}{uneven_picks}
+      """
+
+    expect run_command("sent.wif out --shafts 4 --pedals 6 --max-float 2")
+      == CommandResult { stdout: summary + wrote_sent }
+
+    sheet = read_file("out/sent-threading.txt") else ""
+    expect sheet.starts_with("sent\n{summary}\n") and sheet.contains("Thread these 4 ends 3 times.")
+  })
+}
+
+test "the usual thickness isn't told of, nor a section that's empty or switched off"
+    with scenarios {
+  with_tool(() => {
+    file = "[CONTENTS]\nWARP THICKNESS=false\n"
+      + sent_twill().replace("Color=1", "Color=1\nUnits=Centimeters\nSpacing=0.14\nThickness=0.1")
+      + "[WARP THICKNESS]\n1=0.5\n[WARP SPACING]\n[WEFT THICKNESS ZOOM]\n3=2\n"
+    expect run_on(file) == CommandResult { stdout: sent_twill_summary + uneven_picks + wrote_sent }
+  })
+}
