@@ -897,3 +897,46 @@ test "the usual thickness isn't told of, nor a section that's empty or switched 
     expect run_on(file) == CommandResult { stdout: sent_twill_summary + uneven_picks + wrote_sent }
   })
 }
+
+type Sizes = missing | empty | switched_off | given
+
+test "the summary and the sheet tell of a side just when it has sizes of its own" (
+  warp: [Sizes; 4],
+  weft: [Sizes; 4],
+) with scenarios {
+  with_tool(() => {
+    var contents = "[CONTENTS]\n", sections = "", lines = ""
+    for (side, sizes, line) in [("Warp", warp, uneven_ends), ("Weft", weft, uneven_picks)] {
+      for at, kind in ["Thickness", "Spacing", "Thickness Zoom", "Spacing Zoom"] {
+        if sizes[at] == :missing { continue }
+        if sizes[at] == :switched_off { contents.add("{side} {kind}=no\n") }
+        sections.add("[{side} {kind}]\n{if sizes[at] == :empty { "" } else { "2=3\n" }}")
+      }
+
+      if sizes.has(:given) { lines.add(line) }
+    }
+
+    // Neither symbols nor the usual values count.
+    file = sent_twill().replace("Color=", "Spacing=2\nThickness Zoom=2\nColor=")
+      + "[WARP SYMBOLS]\n1=1\n[WEFT SYMBOLS]\n1=1\n"
+    command =
+      "sent.wif out --shafts 4 --pedals 6{each("", " --borders --shed rising --max-float 1")}"
+    write_file("sent.wif", file)
+    even = run_command(command).stdout.trim_suffix(wrote_sent)
+    even_sheet = read_file("out/sent-threading.txt") else ""
+    expect even_sheet.starts_with("sent\n{even}") and not even_sheet.contains("thickness")
+
+    write_file("sent.wif", contents + file + sections)
+    expect run_command(command) == CommandResult { stdout: even + lines + wrote_sent }
+    expect read_file("out/sent-threading.txt") == even_sheet.replace(even, even + lines)
+  })
+}
+
+test "each of the eight sections is enough, whatever its entry is" with scenarios {
+  with_tool(() => {
+    (side, line) = each(("WARP", uneven_ends), ("WEFT", uneven_picks))
+    kind = each("THICKNESS", "SPACING", "THICKNESS ZOOM", "SPACING ZOOM")
+    expect run_on(sent_twill() + "[{side} {kind}]\n{each("1=2", "1=", "99=0")}\n").stdout
+      == sent_twill_summary + line + wrote_sent
+  })
+}
