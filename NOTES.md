@@ -92,6 +92,8 @@
 - The repeat is the shortest run of fitted ends, or of picks, with their colors, that makes the
   whole draft. It has to come twice in full, and may then be cut short. Otherwise it's the whole
   draft.
+- Any line of a thickness or spacing section gets the summary's "Some ends have their own ...", or
+  "Some picks", even one that's blank, gives the usual value or is past the last thread.
 - Floats are measured on both sides of the cloth. In a direction with no borders, that's as if the
   repeat went on forever, and not where the whole draft meets itself. Each thread is reported once,
   with its longest float, or the first if there's a tie.

@@ -120,6 +120,9 @@ The keys of other sections aren't checked, so a misspelled Title or Range gets n
 ## What could surprise you
 - **It replaces files without asking.** Fitting tweed.wif replaces any tweed-fitted.wif and
   tweed-threading.txt in the folder, even another pattern's, or one that you edited.
+- **The repeat ignores thickness and spacing,** and the sheet doesn't show them. If [WARP THICKNESS],
+  [WARP SPACING] or the ZOOM section of either has any entry, the summary ends with "Some ends have
+  their own thickness or spacing, which only the fitted draft shows." Likewise for the weft's picks.
 - **Floats are measured on the shortest repeat,** or between the edges where there are borders, and
   not where the whole draft meets itself. Pedals 1 1 1 1 2 1 1 1 1 2 1 1 1 1 repeat after 5 picks,
   with a float of 4. If you weave all 14 twice over, you get a float of 8 at the join, with no warning.
@@ -189,6 +192,7 @@ that isn't named here, are only tested.
 - That a file which was cut short is refused, if its [CONTENTS] lists a section of the cloth that was
   lost. A cut in the last such section, or after it, can go unnoticed.
 - That the title, notes, symbols, spacing and thickness are kept.
+- That the summary and the sheet tell of threads with their own thickness or spacing.
 - That each ignored section and key is named, and no other.
 - That a draft is refused only if its combined shafts are too many, or no tie-up weaves it on them.
   Refusals for pedals are compared with trying every tie-up, on four shafts. That leaves out a search

@@ -118,7 +118,9 @@ spec fn is_asked_for(fitted: Fitted, options: Options) -> Bool {
     and fitted.draft.shed == (options.shed else fitted.original.shed)
     and any io.read(path, _) returned contents {
       path == options.draft.path() and any read_wif(file) returned source {
-        file == contents and identical(source.draft, fitted.original)
+        file == contents
+          and identical(source.draft, fitted.original)
+          and source.uneven == fitted.uneven
       }
     }
 }

@@ -184,6 +184,8 @@ pub fn summary(fitted: Fitted, findings: Findings) -> Text {
       + float_warning("end", findings.woven_ends(), findings.max_float, findings.warp_body)
       + longest_float_line("weft", findings.floats.picks)
       + float_warning("pick", findings.floats.picks, findings.max_float, findings.weft_body)
+      + uneven_line("ends", fitted.uneven.ends)
+      + uneven_line("picks", fitted.uneven.picks)
   )
 
   draft = fitted.draft
@@ -214,6 +216,8 @@ pub fn summary(fitted: Fitted, findings: Findings) -> Text {
   text.add(float_warning("end", findings.woven_ends(), findings.max_float, findings.warp_body))
   text.add(longest_float_line("weft", findings.floats.picks))
   text.add(float_warning("pick", findings.floats.picks, findings.max_float, findings.weft_body))
+  text.add(uneven_line("ends", fitted.uneven.ends))
+  text.add(uneven_line("picks", fitted.uneven.picks))
   text
 }
 
@@ -231,6 +235,12 @@ table shed_line(sent: Shed, fitted: Shed) -> Str {
 fn body_line(thread: Str, body: Part) -> Text {
   first = body.stretch.from + 1
   "The body runs from {thread} {first.with_commas()} to {thread} {body.stretch.to.with_commas()}.\n"
+}
+
+// The repeat and the sheet leave thickness and spacing out, so the weaver has to be told of them.
+fn uneven_line(threads: Str, is_uneven: Bool) -> Text {
+  if not is_uneven { return "" }
+  "Some {threads} have their own thickness or spacing, which only the fitted draft shows.\n"
 }
 
 // A thread that's never tied down has no length, and is left to the warning.

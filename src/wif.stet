@@ -3,11 +3,25 @@ import ./draft { Draft, End, Palette, Pick }
 import ./ini { Entry, Ini, Section }
 import ./wif_sections { BadDraft, Count, Sections, parse_number }
 
-pub data Wif { draft: Draft, title: Text?, sections: Sections }
+// Whether some ends, and some picks, have a thickness or a spacing of their own.
+pub data Uneven { ends: Bool, picks: Bool }
+
+pub data Wif { draft: Draft, title: Text?, uneven: Uneven, sections: Sections }
 
 pub fn read_wif(file: [u8]) -> Wif {
   sections = Sections.new(Ini.parse(file))
-  Wif { draft: read_draft(sections, file.size), title: sections.text("TEXT", "Title"), sections }
+  Wif {
+    draft: read_draft(sections, file.size),
+    title: sections.text("TEXT", "Title"),
+    uneven: Uneven { ends: is_uneven(sections, "WARP"), picks: is_uneven(sections, "WEFT") },
+    sections,
+  }
+}
+
+fn is_uneven(sections: Sections, side: Str) -> Bool {
+  ["THICKNESS", "SPACING", "THICKNESS ZOOM", "SPACING ZOOM"].any(
+    kind => not sections.entries("{side} {kind}").is_empty()
+  )
 }
 
 fn read_draft(sections: Sections, file_size: Int) -> Draft {
