@@ -1,0 +1,25 @@
+#!/usr/bin/env python3
+"""Runs the built program, $PROGRAM, on drafts with megabytes of other things pasted into them."""
+import base64
+import os
+import random
+import subprocess
+
+DRAFT = "[WIF]\n[WEAVING]\nShafts=2\n[THREADING]\n1=1\n2=2\n[LIFTPLAN]\n1=1\n2=2\n[BITMAP IMAGE]\n"
+
+# Each run takes well under a second. This leaves room for a busy machine, but not for minutes.
+SECONDS = 15
+
+
+def check_refused(pasted, reason):
+    with open("sent.wif", "w") as file:
+        file.write(DRAFT + pasted)
+    command = [os.environ["PROGRAM"], "sent.wif", "out", "--shafts", "4", "--pedals", "6"]
+    ran = subprocess.run(command, capture_output=True, text=True, timeout=SECONDS)
+    assert ran.returncode == 2, ran
+    assert ran.stderr == f"loomfit: sent.wif can't be read as a draft: {reason}\n", ran.stderr
+
+
+photograph = random.Random(1).randbytes(12_000_000)
+free_text = "line 11 is neither a [section] nor a key=value"
+check_refused(base64.encodebytes(photograph).decode(), free_text)
