@@ -41,6 +41,51 @@ test "a line that isn't INI is reported by its number" {
   }
 }
 
+table Line      | text: Str {
+  heading       | "[A]"
+  other_heading | "[B] x=1"
+  entry         | "x = 1"
+  other_entry   | "[y="
+  comment       | " ; x"
+  hash_comment  | "#=1"
+  blank         | " "
+  free_text     | "x: 1"
+  keyless       | "=1"
+  nameless      | "[]"
+}
+
+test "the first bad line is the one that's named, whatever comes after it" (lines: List<Line>) {
+  file = lines.map(line => "{line.text}\n").join("")
+  var section: Str? = none, seen = Set<Line>(), keys = Set<Line>()
+  for at, line in lines {
+    var reason = ""
+    match line {
+      :comment | :hash_comment | :blank => {}
+      :heading | :other_heading => {
+        name = if line == :heading { "A" } else { "B" }
+        if seen.has(line) { reason = "starts [{name}] a second time" }
+        seen.add(line)
+        section = name
+        keys = Set()
+      }
+      :entry | :other_entry | :free_text | :keyless | :nameless if section is none =>
+        reason = "comes before any [section]"
+      :entry | :other_entry => {
+        key = if line == :entry { "x" } else { "[y" }
+        if keys.has(line) { reason = "gives {key} a second time in [{section else ""}]" }
+        keys.add(line)
+      }
+      :free_text | :keyless | :nameless => reason = "is neither a [section] nor a key=value"
+    }
+
+    if reason.is_empty() { continue }
+    expect Ini.parse(file) fails NotIni { reason: "line {at + 1} {reason}" }
+    return
+  }
+
+  expect Ini.parse(file).size == seen.size
+}
+
 test "any bytes are either read or refused" (junk: List<u8>) {
   _ = Ini.parse(concat([each("", "[A]\n", "[A]\n=\n"), junk])) catch _ { return }
 }

@@ -23,3 +23,10 @@ def check_refused(pasted, reason):
 photograph = random.Random(1).randbytes(12_000_000)
 free_text = "line 11 is neither a [section] nor a key=value"
 check_refused(base64.encodebytes(photograph).decode(), free_text)
+
+# Bad lines of other shapes and numbers, and good ones that come before them.
+gap = " " * 12_000_000
+for pasted in ["x\n" * 6_000_000, "[x\n" * 4_000_000, "x" * 12_000_000, f"x{gap}y", f"={gap}y"]:
+    check_refused(pasted, free_text)
+for line in [f"x{gap}y=1", f"x=1{gap}y", f"; x{gap}y", f"[x{gap}y]"]:
+    check_refused(f"{line}\nx\n", "line 12 is neither a [section] nor a key=value")
