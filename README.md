@@ -32,6 +32,7 @@ Drafts are read by Python's configparser, in a sandbox, so keep the out/ folder 
 - It exits with 1 if the draft won't fit, 2 for a bad file or option, 3 if it couldn't write, and 4
   if its own check failed.
 - A draft of 2,000 ends by 2,000 picks takes about half a second, and one of 10,000 by 10,000 ten.
+  A file with a 12 MB photograph pasted into it is refused at its first bad line, in under a second.
 
 ## Selvedges, borders and hems
 A draft with edges has no repeat as a whole. `--borders` says that it's a whole piece, and finds the

@@ -11,9 +11,16 @@ class Parser(configparser.ConfigParser):
     # The usual pattern runs to a line's last bracket, which may be in a comment.
     SECTCRE = re.compile(r"\[(?P<header>[^]]+)\]")
 
+    # The usual pattern takes a colon too, and minutes over a line with a long gap in it.
+    OPTCRE = re.compile(r"(?P<option>[^=]+)(?P<vi>=)(?P<value>.*)")
+
+    COMMENT_PREFIXES = ("#", ";")
+
     def __init__(self):
         # No header can name this default section, so [DEFAULT] lends its keys to no other.
-        super().__init__(delimiters=("=",), interpolation=None, default_section="]")
+        super().__init__(
+            comment_prefixes=self.COMMENT_PREFIXES, interpolation=None, default_section="]"
+        )
 
     def optionxform(self, key):
         return key
@@ -43,6 +50,15 @@ def without_private_sections(lines):
         yield "" if is_private else line
 
 
+def stopping_at_free_text(lines):
+    """configparser would read on and list every such line, which takes minutes in a large file."""
+    for number, line in enumerate(lines, 1):
+        yield line  # This comes first, since configparser may have a better reason to refuse it.
+        is_skipped = not line or line.startswith(Parser.COMMENT_PREFIXES)
+        if not (is_skipped or Parser.OPTCRE.match(line) or Parser.SECTCRE.match(line)):
+            raise NotIni(f"line {number} is neither a [section] nor a key=value")
+
+
 def parse(file):
     text = decode(file).rstrip("\x1a")  # DOS ends a file with Ctrl-Z.
 
@@ -51,15 +67,13 @@ def parse(file):
 
     parser = Parser()
     try:
-        parser.read_file(without_private_sections(lines))
+        parser.read_file(stopping_at_free_text(without_private_sections(lines)))
     except configparser.DuplicateSectionError as error:
         raise NotIni(f"line {error.lineno} starts [{error.section}] a second time")
     except configparser.DuplicateOptionError as error:
         raise NotIni(f"line {error.lineno} gives {error.option} a second time in [{error.section}]")
     except configparser.MissingSectionHeaderError as error:
         raise NotIni(f"line {error.lineno} comes before any [section]")
-    except configparser.ParsingError as error:
-        raise NotIni(f"line {error.errors[0][0]} is neither a [section] nor a key=value")
 
     return [
         Section(name.strip(), [Entry(key, value) for key, value in parser.items(name)])
