@@ -177,6 +177,8 @@ that isn't named here, are only tested.
   whole cloth.
 - The sheet has the summary too, and a line for each of those threads, with its float's length. It may
   leave out a body's later repeats, whose floats are the same as in its first.
+- Every run that succeeds prints a warning for each section or key that was found to be ignored.
+  Finding them is only tested.
 - Heddles are counted on every shaft that an end is on.
 - No file is replaced or removed until the system has said that it isn't the draft being read. That
   doesn't cover another program moving files at the same moment.
@@ -194,7 +196,7 @@ that isn't named here, are only tested.
   lost. A cut in the last such section, or after it, can go unnoticed.
 - That the title, notes, symbols, spacing and thickness are kept.
 - That the summary and the sheet tell of threads with their own thickness or spacing.
-- That each ignored section and key is named, and no other.
+- Which sections and keys count as ignored, and the order and spelling of their warnings.
 - That a draft is refused only if its combined shafts are too many, or no tie-up weaves it on them.
   Refusals for pedals are compared with trying every tie-up, on four shafts. That leaves out a search
   that gives up.

@@ -9,7 +9,7 @@ import ./loom { AtLeastOne, Feet, Loom }
 import ./pedals { TooFewPedals }
 import ./report
 import ./sheet { threading_sheet }
-import ./wif { Wif, read_wif }
+import ./wif { Ignored, Wif, read_wif }
 import ./wif_sections { BadDraft }
 
 // Rearranges a WIF weaving draft for a smaller loom, without changing the cloth.
@@ -110,6 +110,12 @@ fn save(input: Path, folder: Path, draft: Output, sheet: Output) {
   io.save(sheet.path, sheet.text)
 }
 
+fn warn_of(names: [Ignored]) {
+  claim every name in names { io.print_error(report.ignored_warning(name)) called }
+
+  for name in names { io.print_error(report.ignored_warning(name)) }
+}
+
 // This is a checked fit of the file that the weaver named, to the loom that they described.
 spec fn is_asked_for(fitted: Fitted, options: Options) -> Bool {
   fitted.loom.shafts == options.shafts
@@ -156,6 +162,12 @@ fn run(options: Options) {
     }
   }
 
+  // Such a run also warns of the names that were ignored, once both files are saved.
+  claim if succeeds { warn_of called }
+  claim before warn_of(names) {
+    save returned _ and any read_wif(_) returned sent { names == sent.ignored() }
+  }
+
   input = options.draft.path()
   folder = options.folder.path()
   loom = Loom {
@@ -180,7 +192,7 @@ fn run(options: Options) {
     fail Failure { trouble: :not_written, message: e.unquoted() }
   }
 
-  for ignored in source.ignored() { io.print_error(report.ignored_warning(ignored)) }
+  warn_of(source.ignored())
   Console.print("{report.summary(fitted, findings)}Wrote {draft.path} and {sheet.path}.")
 }
 
