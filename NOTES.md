@@ -1,10 +1,9 @@
 # Notes
 
 ## Open questions
-- When `--shed` changes the shed, may a floating selvedge or an empty dent stay on no shaft, and a
-  spacer on no pedal? Read back, each would then lie on the other side of the cloth, which rule 1 and
-  SPEC.md forbid. So for now they take a shaft or a pedal, and a four-shaft towel with floating
-  selvedges needs five shafts.
+- Should an unused liftplan's lines be left out as wholly as an unused treadling's are? They add no
+  picks. But with no `Threads`, a line of 0 numbered past the file's size in bytes gets the file
+  refused, and so does a bad color for a pick that only the liftplan lists. For now those refusals stay.
 
 ## Rules that must always hold
 1. The fitted draft is my cloth: read back, it has the same thread on top and the same colors at
@@ -77,6 +76,8 @@
 ## Changing the shed
 - Each pick moves just the ends that it left alone. Shafts, pedals and feet are counted after that, so
   a draft may need more or fewer than with its own shed.
+- Every crossing has to stay the same, so blanks take a shaft or a pedal. A four-shaft towel with
+  floating selvedges needs five shafts.
 - Ends that never moved share a shaft that every pick moves, and picks that moved nothing now move
   every end. That shaft or pedal comes last if they had none, and its old shafts are given as "none".
   An end that always moved gets no shaft, and a pick that moved every end gets no pedal.
