@@ -515,3 +515,11 @@ test "a whole piece's warnings and list have just the long floats of the cloth t
   expect ((sheet.cut_text("\nLONG FLOATS").1 else "").cut('\n').1 else "") == ends + picks
   if warp.body is none and weft.body is none { expect sheet == sheet_of(fitted, max_float) }
 }
+
+// Generated pieces nearly always have a border.
+test "--borders changes no sheet where there are none" {
+  (threading, treadling) =
+    each(("1 2 3 4 ".repeat(3), "1 2 3 4 ".repeat(2)), ("0 1 2 4 3", "1 3 2"))
+  fitted = fitted_from(file_of(draft_of(threading, "12 23 34 14", treadling)), each(shed_options))
+  expect sheet_of(fitted, max_float: 1, is_whole_piece: true) == sheet_of(fitted, max_float: 1)
+}
