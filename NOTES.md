@@ -29,7 +29,8 @@
 ## Reading a draft
 - A file is UTF-16 if it has that byte-order mark, or else UTF-8 if it can be, or else Windows-1252.
 - A section counts unless [CONTENTS] says false for it, even if it isn't listed there. Outside private
-  sections, a repeated section or key is refused, and so is free text. The first such line is named.
+  sections, a repeated section or key is refused, and so is free text. Reading stops at the first
+  line that's free text or an exact repeat, and names it.
 - A section is private if its name begins with PRIVATE, in any case, and no letter or digit comes
   next. It's skipped unread up to the next heading, and may come twice. Line numbers in messages are
   those of the file. Its bytes still count toward the file's encoding and size.

@@ -37,7 +37,8 @@ fn read_draft(sections: Sections, file_size: Int) -> Draft {
   threading = sections.lists("THREADING", ends, shafts)
   treadling = read_treadling(sections, shafts, listed)
   lifts = sections.lists("LIFTPLAN", listed, shafts)
-  if treadling is none and sections.entries("LIFTPLAN").is_empty() {
+  has_liftplan = not sections.entries("LIFTPLAN").is_empty()
+  if treadling is none and not has_liftplan {
     fail BadDraft { reason: "there's no [LIFTPLAN], and no [TREADLING] with a [TIEUP]" }
   }
 
@@ -72,8 +73,9 @@ fn read_draft(sections: Sections, file_size: Int) -> Draft {
   if is_lifted_alone { return with_liftplan(threaded, lifts) }
   used = treadling else return with_liftplan(threaded, lifts)
   treadled = with_treadling(threaded, used, loom_count(sections, "Treadles", "treadle"))
-  if is_lifted { check_picks_agree(treadled, with_liftplan(threaded, lifts)) }
-  if is_treadled and not is_lifted {
+  if is_lifted {
+    check_picks_agree(treadled, with_liftplan(threaded, lifts))
+  } else if is_treadled and has_liftplan {
     count = thread_count(sections, "WEFT", ["TREADLING"])
     return Draft { ..treadled, picks: treadled.picks[..count] }
   }
