@@ -1,10 +1,5 @@
 # Notes
 
-## Open questions
-- Should an unused liftplan's lines be left out as wholly as an unused treadling's are? They add no
-  picks. But with no `Threads`, a line of 0 numbered past the file's size in bytes gets the file
-  refused, and so does a bad color for a pick that only the liftplan lists. For now those refusals stay.
-
 ## Rules that must always hold
 1. The fitted draft is my cloth: read back, it has the same thread on top and the same colors at
    every crossing.
@@ -51,6 +46,8 @@
   moves a shaft in any pick, that one is used. With no `Threads`, it alone says how many picks there
   are. If both move shafts and they weave different cloth, the file is refused, and the message names
   the first pick that differs. A treadling with no tie-up moves no shaft.
+- An unused liftplan adds no picks, but with no `Threads` it can get a file refused in two ways: by a
+  line of 0 that's numbered past the file's size in bytes, or by a bad color for a pick that only it lists.
 - Where only the liftplan moves a shaft, the file needs no `Treadles`. An unused tie-up and treadling
   that both have lines are still refused for a bad number, or one beyond a count that the file gives.
 - Colors are told apart by their numbers, and needn't be in the color table.
