@@ -26,6 +26,45 @@ fn refused(exit_code: Int, message: Str) -> CommandResult {
   CommandResult { exit_code, stderr: "loomfit: {message}\n" }
 }
 
+fn wrote(stem: Str = "out/sent") -> Text { "Wrote {stem}-fitted.wif and {stem}-threading.txt.\n" }
+
+// A run of `run_on` that succeeds, and prints this summary.
+fn fitted(summary: Str, stderr: Str = "") -> CommandResult {
+  CommandResult { stdout: summary + wrote(), stderr }
+}
+
+fn run_on(file: Str, options: Str = "", shafts: Int = 4, pedals: Int = 6) -> CommandResult {
+  write_file("sent.wif", file)
+  run_command("sent.wif out --shafts {shafts} --pedals {pedals} {options}")
+}
+
+fn saved_draft(stem: Str = "out/sent") -> Draft {
+  read_wif(read_file("{stem}-fitted.wif") else "").draft
+}
+
+fn saved_sheet(stem: Str = "out/sent") -> Text { read_file("{stem}-threading.txt") else "" }
+
+// Gives each side a color, from a table that has a third to spare.
+fn dyed_file(draft: Draft) -> Text {
+  "[WARP]\nThreads={draft.ends.size}\nColor=1\n[WEFT]\nThreads={draft.picks.size}\nColor=2\n"
+    + "[COLOR PALETTE]\nEntries=3\nRange=0,255\n[COLOR TABLE]\n1=0,0,0\n2=255,255,255\n3=90,60,30\n"
+    + file_of(draft).cut_text("[WARP COLORS]").0
+}
+
+fn sinking_twill() -> Draft {
+  draft_of("1 2 3 4 ".repeat(3), "1 2 3 4", "1 2 3 4 ".repeat(2), :sinking)
+}
+
+fn sent_twill() -> Text { dyed_file(sinking_twill()) }
+
+const sent_twill_summary = """
+  Fitted from 4 shafts to 4 shafts and 4 pedals.
+  The cloth is 12 ends by 8 picks, and its repeat is 4 ends by 4 picks.
+  The longest warp float is 3.
+  The longest weft float is 3.
+
+  """
+
 test "a draft is fitted and written" with scenarios {
   with_tool(() => {
     expect run_command("in/wide.WIF out --shafts 4 --pedals 6") == CommandResult {
@@ -39,17 +78,16 @@ test "a draft is fitted and written" with scenarios {
         """,
     }
 
-    written = read_wif(read_file("out/wide-fitted.wif") else "").draft
-    expect picture(written) == "||--||-- -||--||- --||--|| |--||--|"
-    expect (read_file("out/wide-threading.txt") else "").starts_with("wide\nFitted from 8 shafts")
+    expect picture(saved_draft("out/wide")) == "||--||-- -||--||- --||--|| |--||--|"
+    expect saved_sheet("out/wide").starts_with("wide\nFitted from 8 shafts")
     expect read_file("in/wide.WIF") == wide_twill()
   })
 }
 
 test "a draft with too many pedals is treadled with two feet" with scenarios {
   with_tool(() => {
-    write_file("two.wif", file_of(draft_of("1 2 3", "1 2 3 12 23", "1 2 3 4 5")))
-    expect run_command("two.wif out --shafts 4 --pedals 3").stdout.starts_with(
+    file = file_of(draft_of("1 2 3", "1 2 3 12 23", "1 2 3 4 5"))
+    expect run_on(file, pedals: 3).stdout.starts_with(
       "Fitted from 3 shafts to 3 shafts and 3 pedals.\nSome picks take two pedals at once.\n"
     )
   })
@@ -57,29 +95,26 @@ test "a draft with too many pedals is treadled with two feet" with scenarios {
 
 test "long floats are a warning, and the draft is still written" with scenarios {
   with_tool(() => {
-    write_file("loose.wif", file_of(draft_of("1 2 3 0", "1 23", "1 1 2 1")))
-    expect run_command("loose.wif out --shafts 4 --pedals 6 --max-float 2") == CommandResult {
-      stdout: """
-        Fitted from 3 shafts to 2 shafts and 2 pedals.
-        The cloth is 4 ends by 4 picks, and its repeat is 4 ends by 4 picks.
-        The longest warp float is 3.
-        Warning: 4 ends in each repeat float further than 2, including 1 never tied down.
-        The longest weft float is 3.
-        Warning: 4 picks in each repeat float further than 2.
-        Wrote out/loose-fitted.wif and out/loose-threading.txt.
+    draft = draft_of("1 2 3 0", "1 23", "1 1 2 1")
+    expect run_on(file_of(draft), "--max-float 2") == fitted("""
+      Fitted from 3 shafts to 2 shafts and 2 pedals.
+      The cloth is 4 ends by 4 picks, and its repeat is 4 ends by 4 picks.
+      The longest warp float is 3.
+      Warning: 4 ends in each repeat float further than 2, including 1 never tied down.
+      The longest weft float is 3.
+      Warning: 4 picks in each repeat float further than 2.
 
-        """,
-    }
+      """)
   })
 }
 
 test "unless the weaver says otherwise, a float may pass 7 threads and no more" with scenarios {
   with_tool(() => {
-    write_file("7.wif", file_of(draft_of("1 2", "1 2", "1 1 1 1 1 1 1 2")))
-    write_file("8.wif", file_of(draft_of("1 2", "1 2", "1 1 1 1 1 1 1 1 2")))
-    expect run_command("7.wif out --shafts 2 --pedals 2").stdout
+    seven = file_of(draft_of("1 2", "1 2", "1 1 1 1 1 1 1 2"))
+    eight = file_of(draft_of("1 2", "1 2", "1 1 1 1 1 1 1 1 2"))
+    expect run_on(seven, shafts: 2, pedals: 2).stdout
       .contains("The longest warp float is 7.\nThe longest weft float is 1.\nWrote")
-    expect run_command("8.wif out --shafts 2 --pedals 2").stdout.contains(
+    expect run_on(eight, shafts: 2, pedals: 2).stdout.contains(
       "The longest warp float is 8.\nWarning: 2 ends in each repeat float further than 7.\n"
     )
   })
@@ -87,21 +122,18 @@ test "unless the weaver says otherwise, a float may pass 7 threads and no more" 
 
 test "an empty dent doesn't hide a long float" with scenarios {
   with_tool(() => {
-    write_file("dent.wif", file_of(draft_of("1 2 1 2 1 0 2 1 2 1 2 3", "12 13 23", "1 2 3")))
-    expect run_command("dent.wif out --shafts 4 --pedals 6") == CommandResult {
-      stdout: """
-        Fitted from 3 shafts to 3 shafts and 3 pedals.
-        The cloth is 12 ends by 3 picks, and its repeat is 12 ends by 3 picks.
-        The longest warp float is 2.
-        Warning: 1 end in each repeat floats further than 7, including 1 never tied down.
-        The longest weft float is 11.
-        Warning: 1 pick in each repeat floats further than 7.
-        Wrote out/dent-fitted.wif and out/dent-threading.txt.
+    draft = draft_of("1 2 1 2 1 0 2 1 2 1 2 3", "12 13 23", "1 2 3")
+    expect run_on(file_of(draft)) == fitted("""
+      Fitted from 3 shafts to 3 shafts and 3 pedals.
+      The cloth is 12 ends by 3 picks, and its repeat is 12 ends by 3 picks.
+      The longest warp float is 2.
+      Warning: 1 end in each repeat floats further than 7, including 1 never tied down.
+      The longest weft float is 11.
+      Warning: 1 pick in each repeat floats further than 7.
 
-        """,
-    }
+      """)
 
-    expect (read_file("out/dent-threading.txt") else "").ends_with("""
+    expect saved_sheet().ends_with("""
       End 6 lies under every pick, and is never tied down.
       Pick 1 floats under 11 ends, from 1 to 11.
 
@@ -112,47 +144,31 @@ test "an empty dent doesn't hide a long float" with scenarios {
 test "a spacer pick doesn't hide a long float, in a sinking shed" with scenarios {
   with_tool(() => {
     draft = draft_of("1 2 3", "12 13 23", "2 1 3 1 2 0 2 1 3 1 2 0", :sinking)
-    write_file("spacer.wif", file_of(draft))
-    expect run_command("spacer.wif out --shafts 4 --pedals 6 --max-float 4") == CommandResult {
-      stdout: """
-        Fitted from 3 shafts to 3 shafts and 3 pedals.
-        The cloth is 3 ends by 12 picks, and its repeat is 3 ends by 6 picks.
-        The longest warp float is 5.
-        Warning: 1 end in each repeat floats further than 4.
-        The longest weft float is 2.
-        Warning: 1 pick in each repeat floats further than 4, including 1 never tied down.
-        Wrote out/spacer-fitted.wif and out/spacer-threading.txt.
+    expect run_on(file_of(draft), "--max-float 4") == fitted("""
+      Fitted from 3 shafts to 3 shafts and 3 pedals.
+      The cloth is 3 ends by 12 picks, and its repeat is 3 ends by 6 picks.
+      The longest warp float is 5.
+      Warning: 1 end in each repeat floats further than 4.
+      The longest weft float is 2.
+      Warning: 1 pick in each repeat floats further than 4, including 1 never tied down.
 
-        """,
-    }
+      """)
   })
 }
 
 test "a pick that only a blank end would hold is never tied down" with scenarios {
   with_tool(() => {
-    write_file("held.wif", file_of(draft_of("1 2 0 1 2", "1 2 12", "1 2 3")))
-    expect run_command("held.wif out --shafts 4 --pedals 6") == CommandResult {
-      stdout: """
-        Fitted from 2 shafts to 2 shafts and 3 pedals.
-        The cloth is 5 ends by 3 picks, and its repeat is 5 ends by 3 picks.
-        The longest warp float is 2.
-        Warning: 1 end in each repeat floats further than 7, including 1 never tied down.
-        The longest weft float is 2.
-        Warning: 1 pick in each repeat floats further than 7, including 1 never tied down.
-        Wrote out/held-fitted.wif and out/held-threading.txt.
+    draft = draft_of("1 2 0 1 2", "1 2 12", "1 2 3")
+    expect run_on(file_of(draft)) == fitted("""
+      Fitted from 2 shafts to 2 shafts and 3 pedals.
+      The cloth is 5 ends by 3 picks, and its repeat is 5 ends by 3 picks.
+      The longest warp float is 2.
+      Warning: 1 end in each repeat floats further than 7, including 1 never tied down.
+      The longest weft float is 2.
+      Warning: 1 pick in each repeat floats further than 7, including 1 never tied down.
 
-        """,
-    }
+      """)
   })
-}
-
-// Fits a draft to four shafts and six pedals, and returns its summary.
-fn summary_with(options: Str, draft: Draft) -> Text {
-  write_file("piece.wif", file_of(draft))
-  ran = run_command("piece.wif out --shafts 4 --pedals 6 {options}")
-  expect ran.exit_code == 0 and ran.stderr.is_empty()
-  ran.stdout.strip_suffix("Wrote out/piece-fitted.wif and out/piece-threading.txt.\n")
-    else ran.stdout
 }
 
 test "a herringbone's repeat is found between its selvedges, but only with --borders"
@@ -164,32 +180,33 @@ test "a herringbone's repeat is found between its selvedges, but only with --bor
       "1 2 3 4 5 6 7 8 ".repeat(2),
     )
 
-    expect summary_with("--borders", draft) == """
+    expect run_on(file_of(draft), "--borders") == fitted("""
       Fitted from 8 shafts to 4 shafts and 4 pedals.
       The cloth is 62 ends by 16 picks, and its repeat is 16 ends by 4 picks.
       The body runs from end 9 to end 56.
       The longest warp float is 2.
       The longest weft float is 2.
 
-      """
+      """)
 
-    fitted = read_file("out/piece-fitted.wif")
-    expect summary_with("", draft) == """
+    with_borders = read_file("out/sent-fitted.wif")
+    expect run_on(file_of(draft)) == fitted("""
       Fitted from 8 shafts to 4 shafts and 4 pedals.
       The cloth is 62 ends by 16 picks, and its repeat is 62 ends by 4 picks.
       The longest warp float is 2.
       The longest weft float is 4.
 
-      """
+      """)
 
-    expect read_file("out/piece-fitted.wif") == fitted
+    expect read_file("out/sent-fitted.wif") == with_borders
   })
 }
 
 test "a float is measured through the join between a border and the body" with scenarios {
   with_tool(() => {
     threading = "1 2 1 2 1 2 {"1 2 3 4 ".repeat(5)}3 4 3 4 1 2 1 2"
-    expect summary_with("--borders", draft_of(threading, "12 23 34 14", "1 2 3 4 1 2 3 4")) == """
+    draft = draft_of(threading, "12 23 34 14", "1 2 3 4 1 2 3 4")
+    expect run_on(file_of(draft), "--borders") == fitted("""
       Fitted from 4 shafts to 4 shafts and 4 pedals.
       The cloth is 34 ends by 8 picks, and its repeat is 4 ends by 4 picks.
       The body runs from end 7 to end 26.
@@ -197,7 +214,7 @@ test "a float is measured through the join between a border and the body" with s
       The longest weft float is 8.
       Warning: 2 picks in each repeat float further than 7.
 
-      """
+      """)
   })
 }
 
@@ -208,21 +225,21 @@ test "a band of color is a border" with scenarios {
       draft.picks[y].color = if y < 6 { 3 } else { 2 }
     }
 
-    expect summary_with("--borders", draft) == """
+    expect run_on(file_of(draft), "--borders") == fitted("""
       Fitted from 4 shafts to 4 shafts and 4 pedals.
       The cloth is 8 ends by 21 picks, and its repeat is 4 ends by 4 picks.
       The body runs from pick 7 to pick 21.
       The longest warp float is 2.
       The longest weft float is 2.
 
-      """
+      """)
   })
 }
 
 test "a body needs more than half of the threads" with scenarios {
   with_tool(() => {
     draft = draft_of("0 4 3 1 2 1 2 1 2 4 3 4", "12 23 34 14", "1 2 1 2 1 2 3 1 2 3")
-    expect summary_with("--borders", draft) == """
+    expect run_on(file_of(draft), "--borders") == fitted("""
       Fitted from 4 shafts to 4 shafts and 3 pedals.
       The cloth is 12 ends by 10 picks, and its repeat is 12 ends by 2 picks.
       The body runs from pick 1 to pick 6.
@@ -230,14 +247,14 @@ test "a body needs more than half of the threads" with scenarios {
       Warning: 1 end in each repeat floats further than 7, including 1 never tied down.
       The longest weft float is 6.
 
-      """
+      """)
   })
 }
 
 test "a cord that only the hems tie down has a length" with scenarios {
   with_tool(() => {
     draft = draft_of("1 2 3 ".repeat(3), "13 23 1 2", "3 4 {"1 2 ".repeat(5)}3 4")
-    expect summary_with("--borders", draft) == """
+    expect run_on(file_of(draft), "--borders") == fitted("""
       Fitted from 3 shafts to 3 shafts and 4 pedals.
       The cloth is 9 ends by 14 picks, and its repeat is 3 ends by 2 picks.
       The body runs from pick 3 to pick 12.
@@ -245,7 +262,7 @@ test "a cord that only the hems tie down has a length" with scenarios {
       Warning: 1 end in each repeat floats further than 7.
       The longest weft float is 2.
 
-      """
+      """)
   })
 }
 
@@ -259,7 +276,7 @@ test "a towel has hems and floating selvedges" with scenarios {
       :sinking,
     )
 
-    expect summary_with("--borders --max-float 2", draft) == """
+    expect run_on(file_of(draft), "--borders --max-float 2") == fitted("""
       Fitted from 4 shafts to 4 shafts and 6 pedals.
       The cloth is 22 ends by 36 picks, and its repeat is 4 ends by 4 picks.
       The body runs from end 2 to end 21.
@@ -271,16 +288,16 @@ test "a towel has hems and floating selvedges" with scenarios {
       The longest weft float is 3.
       Warning: 12 picks in the cloth float further than 2.
 
-      """
+      """)
 
-    expect not (read_file("out/piece-threading.txt") else "").contains("never tied down")
+    expect not saved_sheet().contains("never tied down")
   })
 }
 
 test "a blank end in the body, or within a border, is no floating selvedge" with scenarios {
   with_tool(() => {
     draft = draft_of("0 1 2 3 4 ".repeat(4) + "1 2 0 3 4 0", "12 23 34 14", "1 2 3 4 1 2 3 4")
-    expect summary_with("--borders", draft) == """
+    expect run_on(file_of(draft), "--borders") == fitted("""
       Fitted from 4 shafts to 4 shafts and 4 pedals.
       The cloth is 26 ends by 8 picks, and its repeat is 5 ends by 4 picks.
       The body runs from end 1 to end 20.
@@ -289,7 +306,7 @@ test "a blank end in the body, or within a border, is no floating selvedge" with
       Warning: 5 ends in the cloth float further than 7, including 5 never tied down.
       The longest weft float is 4.
 
-      """
+      """)
   })
 }
 
@@ -307,10 +324,6 @@ test "--borders changes no refusal" with scenarios {
   })
 }
 
-fn sinking_twill() -> Draft {
-  draft_of("1 2 3 4 ".repeat(3), "1 2 3 4", "1 2 3 4 ".repeat(2), :sinking)
-}
-
 test "a sinking twill is tied up for a rising shed, and back again" with scenarios {
   with_tool(() => {
     change = "Changed from a sinking shed to a rising shed.\n"
@@ -322,12 +335,11 @@ test "a sinking twill is tied up for a rising shed, and back again" with scenari
 
       """
 
-    expect summary_with("--shed rising", sinking_twill()) == summary
-    rising = read_wif(read_file("out/piece-fitted.wif") else "").draft
-    expect rising == draft_of("1 2 3 4 ".repeat(3), "234 134 124 123", "1 2 3 4 ".repeat(2))
+    expect run_on(file_of(sinking_twill()), "--shed rising") == fitted(summary)
+    expect saved_draft() == draft_of("1 2 3 4 ".repeat(3), "234 134 124 123", "1 2 3 4 ".repeat(2))
 
-    sheet = read_file("out/piece-threading.txt") else ""
-    expect sheet.starts_with("piece\n{summary}") and sheet.contains("""
+    sheet = saved_sheet()
+    expect sheet.starts_with("sent\n{summary}") and sheet.contains("""
       Pedal  Raises shafts
           1  2 3 4
           2  1 3 4
@@ -335,15 +347,16 @@ test "a sinking twill is tied up for a rising shed, and back again" with scenari
           4  1 2 3
       """)
 
-    again = "out/piece-fitted.wif to --shafts 4"
-    wrote = "Wrote to/piece-fitted-fitted.wif and to/piece-fitted-threading.txt.\n"
+    again = "out/sent-fitted.wif to --shafts 4"
+    saved = "to/sent-fitted"
     expect run_command("{again} --pedals 6 --shed rising")
-      == CommandResult { stdout: summary.replace(change, "") + wrote }
+      == CommandResult { stdout: summary.replace(change, "") + wrote(saved) }
     expect run_command("{again} --pedals 4 --feet 1 --shed sinking") == CommandResult {
-      stdout: summary.replace(change, "Changed from a rising shed to a sinking shed.\n") + wrote,
+      stdout: summary.replace(change, "Changed from a rising shed to a sinking shed.\n")
+        + wrote(saved),
     }
 
-    expect read_wif(read_file("to/piece-fitted-fitted.wif") else "").draft == sinking_twill()
+    expect saved_draft(saved) == sinking_twill()
   })
 }
 
@@ -362,18 +375,15 @@ test "a liftplan is tied up for a sinking shed" with scenarios {
   with_tool(() => {
     threading = file_of(draft_of("1 2 3 4 5 6 5 4 3 2 ".repeat(2), "", ""))
     liftplan = "[LIFTPLAN]\n1=1,4\n2=2,5\n3=3,6\n4=1,4\n5=2,5\n6=3,6\n7=1,4\n8=2,5\n9=3,6\n"
-    write_file("point.wif", threading.replace("Rising Shed=yes\n", "") + liftplan)
-    expect run_command("point.wif out --shed sinking --shafts 4 --pedals 4") == CommandResult {
-      stdout: """
-        Fitted from 6 shafts to 3 shafts and 3 pedals.
-        Changed from a rising shed to a sinking shed.
-        The cloth is 20 ends by 9 picks, and its repeat is 10 ends by 3 picks.
-        The longest warp float is 2.
-        The longest weft float is 3.
-        Wrote out/point-fitted.wif and out/point-threading.txt.
+    file = threading.replace("Rising Shed=yes\n", "") + liftplan
+    expect run_on(file, "--shed sinking", pedals: 4) == fitted("""
+      Fitted from 6 shafts to 3 shafts and 3 pedals.
+      Changed from a rising shed to a sinking shed.
+      The cloth is 20 ends by 9 picks, and its repeat is 10 ends by 3 picks.
+      The longest warp float is 2.
+      The longest weft float is 3.
 
-        """,
-    }
+      """)
   })
 }
 
@@ -386,7 +396,7 @@ test "--shed works with --borders and --max-float" with scenarios {
       :sinking,
     )
 
-    expect summary_with("--borders --max-float 2 --shed rising", draft) == """
+    expect run_on(file_of(draft), "--borders --max-float 2 --shed rising") == fitted("""
       Fitted from 8 shafts to 4 shafts and 6 pedals.
       Changed from a sinking shed to a rising shed.
       The cloth is 32 ends by 20 picks, and its repeat is 16 ends by 4 picks.
@@ -395,16 +405,15 @@ test "--shed works with --borders and --max-float" with scenarios {
       Warning: 4 ends in each repeat float further than 2.
       The longest weft float is 2.
 
-      """
+      """)
   })
 }
 
 test "with the other shed, floating selvedges take a shaft and hide no float" with scenarios {
   with_tool(() => {
     draft = draft_of("0 {"1 2 3 4 ".repeat(3)}0", "234 134 124 123", "1 2 3 4", :sinking)
-    write_file("edged.wif", file_of(draft))
-    command = "edged.wif out --pedals 6 --borders --shed rising"
-    expect run_command("{command} --shafts 4") == refused(1, """
+    options = "--borders --shed rising"
+    expect run_on(file_of(draft), options, shafts: 4) == refused(1, """
       the draft won't fit: it needs 5 shafts, and the loom has 4. No two of these always move together:
       Shaft  Heddles  Old shafts
           1        3  1
@@ -415,32 +424,29 @@ test "with the other shed, floating selvedges take a shaft and hide no float" wi
       Shaft 5 has the ends that were on no shaft. With a rising shed, every pick has to move them.
       """)
 
-    expect read_file("out/edged-fitted.wif") is none
-    expect run_command("{command} --shafts 5") == CommandResult {
-      stdout: """
-        Fitted from 4 shafts to 5 shafts and 4 pedals.
-        Changed from a sinking shed to a rising shed.
-        The cloth is 14 ends by 4 picks, and its repeat is 4 ends by 4 picks.
-        The body runs from end 2 to end 13.
-        The longest warp float is 3.
-        Warning: 2 ends in the cloth float further than 7, including 2 never tied down.
-        The longest weft float is 4.
-        Wrote out/edged-fitted.wif and out/edged-threading.txt.
+    expect read_file("out/sent-fitted.wif") is none
+    expect run_on(file_of(draft), options, shafts: 5) == fitted("""
+      Fitted from 4 shafts to 5 shafts and 4 pedals.
+      Changed from a sinking shed to a rising shed.
+      The cloth is 14 ends by 4 picks, and its repeat is 4 ends by 4 picks.
+      The body runs from end 2 to end 13.
+      The longest warp float is 3.
+      Warning: 2 ends in the cloth float further than 7, including 2 never tied down.
+      The longest weft float is 4.
 
-        """,
-    }
+      """)
   })
 }
 
 test "with --shed, a draft that won't fit is refused, and so is an unknown shed" with scenarios {
   with_tool(() => {
-    write_file("sunk.wif", file_of(sinking_twill()))
-    narrow = run_command("sunk.wif out --shafts 3 --pedals 6 --shed rising")
+    file = file_of(sinking_twill())
+    narrow = run_on(file, "--shed rising", shafts: 3)
     expect narrow.exit_code == 1
       and narrow.stdout == ""
       and narrow.stderr.contains("needs 4 shafts")
 
-    jack = run_command("sunk.wif out --shafts 4 --pedals 6 --shed jack")
+    jack = run_on(file, "--shed jack")
     expect jack.exit_code == 2 and jack.stdout == "" and jack.stderr.contains("--shed")
     expect run_command("--help").stdout.contains("--shed")
   })
@@ -488,67 +494,42 @@ test "bad input exits with 2, and a failed write with 3" with scenarios {
 test "a draft that was cut off before its colors is refused" with scenarios {
   with_tool(() => {
     whole = "[CONTENTS]\nWEFT COLORS=true\n" + wide_twill()
-    write_file("cut.wif", whole.cut_text("[WEFT COLORS]").0)
-    expect run_command("cut.wif out --shafts 4 --pedals 6") == refused(
+    expect run_on(whole.cut_text("[WEFT COLORS]").0) == refused(
       2,
-      "cut.wif can't be read as a draft: [CONTENTS] lists [WEFT COLORS], which isn't there, "
+      "sent.wif can't be read as a draft: [CONTENTS] lists [WEFT COLORS], which isn't there, "
         + "so the file may be cut short. If it's whole, take that line out of [CONTENTS]",
     )
   })
-}
-
-// Two repeats of a twill each way, with a color for each side.
-fn double_twill() -> Text {
-  "[WARP]\nThreads=8\nColor=1\n[WEFT]\nThreads=8\nColor=2\n"
-    + "[COLOR TABLE]\n1=0,0,0\n2=255,255,255\n3=90,60,30\n"
-    + file_of(draft_of("1 2 3 4 1 2 3 4", "12 23 34 14", "1 2 3 4 1 2 3 4"))
-      .cut_text("[WARP COLORS]").0
-}
-
-fn run_on(file: Str) -> CommandResult {
-  write_file("sent.wif", file)
-  run_command("sent.wif out --shafts 4 --pedals 6")
-}
-
-fn double_twill_fitted() -> CommandResult {
-  CommandResult {
-    stdout: """
-      Fitted from 4 shafts to 4 shafts and 4 pedals.
-      The cloth is 8 ends by 8 picks, and its repeat is 4 ends by 4 picks.
-      The longest warp float is 2.
-      The longest weft float is 2.
-      Wrote out/sent-fitted.wif and out/sent-threading.txt.
-
-      """,
-  }
 }
 
 test "free text, repeated keys and repeated headings in private sections are let go"
     with scenarios {
   with_tool(() => {
     layout = "[PRIVATE Loomworks Layout]\nsaved from the second window\nzoom=1\nzoom=2\n=7\n"
-    file = double_twill().replace("[THREADING]", layout + "[THREADING]")
+    file = sent_twill().replace("[THREADING]", layout + "[THREADING]")
       + "[private Loomworks Layout]\nThreads=3\n[PRIVATE Loomworks Layout]\n0A1F 33C0\n"
-    expect run_on(file) == double_twill_fitted()
+    expect run_on(file) == fitted(sent_twill_summary)
   })
 }
 
 test "a color may be followed by its shade" with scenarios {
   with_tool(() => {
-    file = double_twill()
+    file = sent_twill()
+      .replace("[COLOR PALETTE]\nEntries=3\nRange=0,255\n", "")  // Shades need only the table.
       .replace("Color=1", "Color=1,0,0,0")
       .replace("Color=2", "Color=2, 255, 255, 255")
-    expect run_on(file + "[WARP COLORS]\n1=3,90,60,30\n2=1\n5=3\n") == double_twill_fitted()
+    expect run_on(file + "[WARP COLORS]\n1=3,90,60,30\n2=1\n5=3\n9=3\n")
+      == fitted(sent_twill_summary)
 
-    written = read_wif(read_file("out/sent-fitted.wif") else "").draft
-    expect written.ends.filter_map(end => end.color) == [3, 1, 1, 1, 3, 1, 1, 1]
+    written = saved_draft()
+    expect written.ends.filter_map(end => end.color) == [3, 1, 1, 1, 3, 1, 1, 1, 3, 1, 1, 1]
     expect written.picks.all(pick => pick.color == 2)
   })
 }
 
 test "a shade that isn't the color table's is refused" with scenarios {
   with_tool(() => {
-    expect run_on(double_twill() + "[WEFT COLORS]\n2=3,90,60,31\n") == refused(
+    expect run_on(sent_twill() + "[WEFT COLORS]\n2=3,90,60,31\n") == refused(
       2,
       "sent.wif can't be read as a draft: [WEFT COLORS] 2 gives color 3 as 90,60,31, "
         + "but the color table has 90,60,30",
@@ -559,15 +540,15 @@ test "a shade that isn't the color table's is refused" with scenarios {
 test "an empty liftplan doesn't get a good treadling refused" with scenarios {
   with_tool(() => {
     zeros = "[LIFTPLAN]\n1=0\n2=0\n3=\n4=0\n5=0\n6=0\n7=\n8=0\n"
-    expect run_on(double_twill() + zeros) == double_twill_fitted()
+    expect run_on(sent_twill() + zeros) == fitted(sent_twill_summary)
   })
 }
 
 test "a liftplan that weaves another cloth is refused at the first pick that differs"
     with scenarios {
   with_tool(() => {
-    liftplan = "[LIFTPLAN]\n1=1,2\n2=2,3\n3=1,3\n4=1,4\n5=1,2\n6=2,4\n7=3,4\n8=1,4\n"
-    expect run_on(double_twill() + liftplan) == refused(
+    liftplan = "[LIFTPLAN]\n1=1\n2=2\n3=1,3\n4=4\n5=1\n6=2,4\n7=3\n8=4\n"
+    expect run_on(sent_twill() + liftplan) == refused(
       2,
       "sent.wif can't be read as a draft: "
         + "[TREADLING] and [LIFTPLAN] weave different cloth, first at pick 3",
@@ -577,8 +558,8 @@ test "a liftplan that weaves another cloth is refused at the first pick that dif
 
 test "a draft that weaves nothing won't fit" with scenarios {
   with_tool(() => {
-    write_file("idle.wif", file_of(draft_of("1 2", "3", "1")))
-    expect run_command("idle.wif out --shafts 4 --pedals 6")
+    draft = draft_of("1 2", "3", "1")
+    expect run_on(file_of(draft))
       == refused(1, "the draft won't fit: no pick moves any end, so there's no cloth to weave.")
   })
 }
@@ -592,10 +573,9 @@ test "a fit that fails its check is called a bug, and exits with 4" {
 
 test "a bad file can't send commands to the terminal" with scenarios {
   with_tool(() => {
-    write_file("bad.wif", twill_file.replace("Shafts=4", "Shafts=\x1b[31m"))
-    expect run_command("bad.wif out --shafts 4 --pedals 6") == refused(
+    expect run_on(twill_file.replace("Shafts=4", "Shafts=\x1b[31m")) == refused(
       2,
-      "bad.wif can't be read as a draft: [WEAVING] Shafts should be a whole number, not '\u{fffd}[31m'",
+      "sent.wif can't be read as a draft: [WEAVING] Shafts should be a whole number, not '\u{fffd}[31m'",
     )
   })
 }
@@ -663,30 +643,11 @@ test "whatever fails, a sheet is only ever beside its own draft" with scenarios 
   })
 }
 
-// A sinking twill of three repeats by two, whose color table has a third color to spare.
-fn sent_twill() -> Text {
-  "[WARP]\nThreads=12\nColor=1\n[WEFT]\nThreads=8\nColor=2\n"
-    + "[COLOR PALETTE]\nEntries=3\nRange=0,255\n[COLOR TABLE]\n1=0,0,0\n2=255,255,255\n3=90,60,30\n"
-    + file_of(sinking_twill()).cut_text("[WARP COLORS]").0
-}
-
-const wrote_sent = "Wrote out/sent-fitted.wif and out/sent-threading.txt.\n"
-
-const sent_twill_summary = """
-  Fitted from 4 shafts to 4 shafts and 4 pedals.
-  The cloth is 12 ends by 8 picks, and its repeat is 4 ends by 4 picks.
-  The longest warp float is 3.
-  The longest weft float is 3.
-
-  """
-
 test "a misspelled key is named, and not guessed at" with scenarios {
   with_tool(() => {
-    write_file("sent.wif", sent_twill().replace("Rising Shed=no", "RisingShed=false"))
-    expect run_command("sent.wif out --shafts 4 --pedals 6 --shed rising") == CommandResult {
-      stdout: sent_twill_summary + wrote_sent,
-      stderr: "Warning: ignored RisingShed in [WEAVING].\n",
-    }
+    file = sent_twill().replace("Rising Shed=no", "RisingShed=false")
+    expect run_on(file, "--shed rising")
+      == fitted(sent_twill_summary, stderr: "Warning: ignored RisingShed in [WEAVING].\n")
   })
 }
 
@@ -697,10 +658,8 @@ test "a misspelled section is named, and so is a note that looks like a heading"
       ("[NOTES]\n1=Sett at 18 ends an inch\n[see over]\n2=Full it well\n", "[see over]"),
     )
 
-    expect run_on(sent_twill() + extra) == CommandResult {
-      stdout: sent_twill_summary + wrote_sent,
-      stderr: "Warning: ignored {name}.\n",
-    }
+    expect run_on(sent_twill() + extra)
+      == fitted(sent_twill_summary, stderr: "Warning: ignored {name}.\n")
   })
 }
 
@@ -774,7 +733,7 @@ test "just what's ignored is named, in the file's order and spelling, and it cha
   with_tool(() => {
     var sent = every_known_name()
     plain = run_on(ini.format(sent))
-    cloth = read_wif(read_file("out/sent-fitted.wif") else "").draft
+    cloth = saved_draft()
     expect plain.exit_code == 0 and plain.stderr == ""
 
     // The new names begin with Odd, except for sections that are switched off or private.
@@ -821,36 +780,33 @@ test "just what's ignored is named, in the file's order and spelling, and it cha
     }
 
     expect run_on(ini.format(sent)) == CommandResult { stdout: plain.stdout, stderr: warnings }
-    expect read_wif(read_file("out/sent-fitted.wif") else "").draft == cloth
+    expect saved_draft() == cloth
   })
 }
 
 const tabby_liftplan = "[WIF]\n[WEAVING]\nShafts=2\n[THREADING]\n1=1\n2=2\n[LIFTPLAN]\n1=1\n2=2\n"
 
-fn tabby_fitted() -> CommandResult {
-  CommandResult {
-    stdout: """
-      Fitted from 2 shafts to 2 shafts and 2 pedals.
-      The cloth is 2 ends by 2 picks, and its repeat is 2 ends by 2 picks.
-      The longest warp float is 1.
-      The longest weft float is 1.
-      {wrote_sent}
-      """,
-  }
-}
+const tabby_summary = """
+  Fitted from 2 shafts to 2 shafts and 2 pedals.
+  The cloth is 2 ends by 2 picks, and its repeat is 2 ends by 2 picks.
+  The longest warp float is 1.
+  The longest weft float is 1.
+
+  """
 
 test "an unused treadling adds no picks to a liftplan, with no tie-up or an empty one"
     with scenarios {
   with_tool(() => {
     file = tabby_liftplan.replace("Shafts=2", "Shafts=2\nTreadles=2")
       + "[TREADLING]\n1=0\n2=0\n3=0\n4=0\n"
-    expect run_on(file + each("", "[TIEUP]\n")) == tabby_fitted()
+    expect run_on(file + each("", "[TIEUP]\n")) == fitted(tabby_summary)
   })
 }
 
 test "a liftplan needs no Treadles for a tie-up and a treadling of zeros" with scenarios {
   with_tool(() => {
-    expect run_on(tabby_liftplan + "[TIEUP]\n1=0\n[TREADLING]\n1=0\n2=0\n3=0\n") == tabby_fitted()
+    expect run_on(tabby_liftplan + "[TIEUP]\n1=0\n[TREADLING]\n1=0\n2=0\n3=0\n")
+      == fitted(tabby_summary)
   })
 }
 
@@ -869,7 +825,7 @@ const uneven_picks =
 
 test "cords and spaced picks are told of at the summary's end, and on the sheet" with scenarios {
   with_tool(() => {
-    write_file("sent.wif", sent_twill() + "[WEFT SPACING]\n4=0.2\n[WARP THICKNESS]\n1=0.5\n7=0.5\n")
+    file = sent_twill() + "[WEFT SPACING]\n4=0.2\n[WARP THICKNESS]\n1=0.5\n7=0.5\n"
     summary = """
       Fitted from 4 shafts to 4 shafts and 4 pedals.
       The cloth is 12 ends by 8 picks, and its repeat is 4 ends by 4 picks.
@@ -880,10 +836,9 @@ test "cords and spaced picks are told of at the summary's end, and on the sheet"
       {uneven_ends}{uneven_picks}
       """
 
-    expect run_command("sent.wif out --shafts 4 --pedals 6 --max-float 2")
-      == CommandResult { stdout: summary + wrote_sent }
+    expect run_on(file, "--max-float 2") == fitted(summary)
 
-    sheet = read_file("out/sent-threading.txt") else ""
+    sheet = saved_sheet()
     expect sheet.starts_with("sent\n{summary}\n") and sheet.contains("Thread these 4 ends 3 times.")
   })
 }
@@ -894,7 +849,7 @@ test "the usual thickness isn't told of, nor a section that's empty or switched 
     file = "[CONTENTS]\nWARP THICKNESS=false\n"
       + sent_twill().replace("Color=1", "Color=1\nUnits=Centimeters\nSpacing=0.14\nThickness=0.1")
       + "[WARP THICKNESS]\n1=0.5\n[WARP SPACING]\n[WEFT THICKNESS ZOOM]\n3=2\n"
-    expect run_on(file) == CommandResult { stdout: sent_twill_summary + uneven_picks + wrote_sent }
+    expect run_on(file) == fitted(sent_twill_summary + uneven_picks)
   })
 }
 
@@ -919,16 +874,13 @@ test "the summary and the sheet tell of a side just when it has sizes of its own
     // Neither symbols nor the usual values count.
     file = sent_twill().replace("Color=", "Spacing=2\nThickness Zoom=2\nColor=")
       + "[WARP SYMBOLS]\n1=1\n[WEFT SYMBOLS]\n1=1\n"
-    command =
-      "sent.wif out --shafts 4 --pedals 6{each("", " --borders --shed rising --max-float 1")}"
-    write_file("sent.wif", file)
-    even = run_command(command).stdout.trim_suffix(wrote_sent)
-    even_sheet = read_file("out/sent-threading.txt") else ""
+    options = each("", "--borders --shed rising --max-float 1")
+    even = run_on(file, options).stdout.trim_suffix(wrote())
+    even_sheet = saved_sheet()
     expect even_sheet.starts_with("sent\n{even}") and not even_sheet.contains("thickness")
 
-    write_file("sent.wif", contents + file + sections)
-    expect run_command(command) == CommandResult { stdout: even + lines + wrote_sent }
-    expect read_file("out/sent-threading.txt") == even_sheet.replace(even, even + lines)
+    expect run_on(contents + file + sections, options) == fitted(even + lines)
+    expect saved_sheet() == even_sheet.replace(even, even + lines)
   })
 }
 
@@ -936,7 +888,7 @@ test "each of the eight sections is enough, whatever its entry is" with scenario
   with_tool(() => {
     (side, line) = each(("WARP", uneven_ends), ("WEFT", uneven_picks))
     kind = each("THICKNESS", "SPACING", "THICKNESS ZOOM", "SPACING ZOOM")
-    expect run_on(sent_twill() + "[{side} {kind}]\n{each("1=2", "1=", "99=0")}\n").stdout
-      == sent_twill_summary + line + wrote_sent
+    expect run_on(sent_twill() + "[{side} {kind}]\n{each("1=2", "1=", "99=0")}\n")
+      == fitted(sent_twill_summary + line)
   })
 }
