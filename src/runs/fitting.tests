@@ -1,6 +1,8 @@
 // Runs that fit a draft to the loom, or say why it won't fit.
 import server/scenarios { CommandResult, read_file, run_command }
-import /src/main { refused, run_on, saved_draft, saved_sheet, wide_twill, with_tool }
+import /src/main {
+  dyed_file, fitted, refused, run_on, saved_draft, saved_sheet, wide_twill, with_tool,
+}
 import /src/samples { draft_of, file_of, picture }
 
 test "a draft is fitted and written" with scenarios {
@@ -28,6 +30,40 @@ test "a draft with too many pedals is treadled with two feet" with scenarios {
     expect run_on(file, pedals: 3).stdout.starts_with(
       "Fitted from 3 shafts to 3 shafts and 3 pedals.\nSome picks take two pedals at once.\n"
     )
+  })
+}
+
+test "five lifts go on three pedals with two feet, but not with one" with scenarios {
+  with_tool(() => {
+    file = dyed_file(draft_of("1 2 3 1 2 3", "1 2 3 12 23", "1 2 3 4 5"))
+    expect run_on(file, pedals: 3) == fitted("""
+      Fitted from 3 shafts to 3 shafts and 3 pedals.
+      Some picks take two pedals at once.
+      The cloth is 6 ends by 5 picks, and its repeat is 3 ends by 5 picks.
+      The longest warp float is 2.
+      The longest weft float is 2.
+
+      """)
+
+    expect run_on(file, "--feet 1", pedals: 3) == refused(
+      1,
+      "the draft won't fit: the shafts fit, but it needs 5 pedals to weave with one at a time, "
+        + "and the loom has 3. Pressing two at once (--feet 2) may take fewer.",
+    )
+  })
+}
+
+test "an end is left on two shafts if the loom has none to spare" with scenarios {
+  with_tool(() => {
+    threading = dyed_file(draft_of("1 2 3 12", "", "0 0 0")).cut_text("[TIEUP]").0.trim_end()
+    expect run_on("{threading}\n[LIFTPLAN]\n1=1\n2=2\n3=3\n", shafts: 3, pedals: 4) == fitted("""
+      Fitted from 3 shafts to 3 shafts and 3 pedals.
+      Some ends are on more than one shaft, so they need long-eyed heddles.
+      The cloth is 4 ends by 3 picks, and its repeat is 4 ends by 3 picks.
+      The longest warp float is 2.
+      The longest weft float is 3.
+
+      """)
   })
 }
 
@@ -60,8 +96,8 @@ test "a draft that won't fit is explained, and nothing is written" with scenario
 
 test "a draft that weaves nothing won't fit" with scenarios {
   with_tool(() => {
-    draft = draft_of("1 2", "3", "1")
-    expect run_on(file_of(draft))
+    file = each(file_of(draft_of("1 2", "3", "1")), dyed_file(draft_of("1 2 1 2", "3", "1 1")))
+    expect run_on(file)
       == refused(1, "the draft won't fit: no pick moves any end, so there's no cloth to weave.")
   })
 }

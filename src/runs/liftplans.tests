@@ -19,6 +19,23 @@ test "an empty liftplan doesn't get a good treadling refused" with scenarios {
   })
 }
 
+test "an unused liftplan adds no picks, but they're still checked" with scenarios {
+  with_tool(() => {
+    file = "[WIF]\n[WEAVING]\nShafts=2\nTreadles=2\n[THREADING]\n1=1\n2=2\n"
+      + "[TIEUP]\n1=1\n2=2\n[TREADLING]\n1=1\n2=2\n[LIFTPLAN]\n1=0\n2=0\n3=0\n4=0\n5=0\n"
+    expect run_on(file) == fitted(tabby_summary)
+    expect run_on(file + "[WEFT COLORS]\n5=none\n") == refused(
+      2,
+      "sent.wif can't be read as a draft: [WEFT COLORS] 5 should be a whole number, not 'none'",
+    )
+
+    expect run_on(file + "900=0\n") == refused(
+      2,
+      "sent.wif can't be read as a draft: [WEFT] has 900 threads, far more than the file describes",
+    )
+  })
+}
+
 test "a liftplan that weaves another cloth is refused at the first pick that differs"
     with scenarios {
   with_tool(() => {

@@ -1,13 +1,14 @@
 // Runs on files that are cut short or hostile, or have private sections or shades.
 import server/scenarios
 import /src/main {
-  fitted, refused, run_on, saved_draft, sent_twill, sent_twill_summary, wide_twill, with_tool,
+  dyed_file, fitted, refused, run_on, saved_draft, sent_twill, sent_twill_summary, wide_twill,
+  with_tool,
 }
-import /src/samples { twill_file }
+import /src/samples { twill, twill_file }
 
 test "a draft that was cut off before its colors is refused" with scenarios {
   with_tool(() => {
-    whole = "[CONTENTS]\nWEFT COLORS=true\n" + wide_twill()
+    whole = "[CONTENTS]\nWEFT COLORS=true\n" + each(wide_twill(), dyed_file(twill()))
     expect run_on(whole.cut_text("[WEFT COLORS]").0) == refused(
       2,
       "sent.wif can't be read as a draft: [CONTENTS] lists [WEFT COLORS], which isn't there, "

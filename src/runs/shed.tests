@@ -1,7 +1,8 @@
 // Runs with --shed.
 import server/scenarios { CommandResult, read_file, run_command, write_file }
 import /src/main {
-  fitted, outputs, refused, run_on, saved_draft, saved_sheet, sinking_twill, with_tool, wrote,
+  dyed_file, fitted, outputs, refused, run_on, saved_draft, saved_sheet, sinking_twill, with_tool,
+  wrote,
 }
 import /src/samples { draft_of, file_of, twill_file }
 
@@ -114,6 +115,22 @@ test "with the other shed, floating selvedges take a shaft and hide no float" wi
       The longest warp float is 3.
       Warning: 2 ends in the cloth float further than 7, including 2 never tied down.
       The longest weft float is 4.
+
+      """)
+  })
+}
+
+test "floating selvedges that were given a shaft are warned of as never tied down" with scenarios {
+  with_tool(() => {
+    draft = draft_of("0 {"1 2 3 4 ".repeat(3)}0", "12 23 34 14", "1 2 3 4 ".repeat(2), :sinking)
+    expect run_on(dyed_file(draft), "--borders --shed rising", shafts: 5) == fitted("""
+      Fitted from 4 shafts to 5 shafts and 4 pedals.
+      Changed from a sinking shed to a rising shed.
+      The cloth is 14 ends by 8 picks, and its repeat is 4 ends by 4 picks.
+      The body runs from end 2 to end 13.
+      The longest warp float is 2.
+      Warning: 2 ends in the cloth float further than 7, including 2 never tied down.
+      The longest weft float is 3.
 
       """)
   })
