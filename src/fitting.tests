@@ -1,11 +1,9 @@
 import ./ini { Ini, NotIni }
 import ./loom { Feet }
 import ./pedals { TooFewPedals }
-import ./samples { Number, Sketch, draft_of, file_of, picture, shed_options, twill, twill_file }
-
-const home_loom = Loom { shafts: 4, pedals: 6 }
-
-fn fit_draft(draft: Draft, loom: Loom = home_loom) -> Fitted { fit(read_wif(file_of(draft)), loom) }
+import ./samples {
+  Number, Sketch, draft_of, file_of, fit_draft, home_loom, picture, shed_options, twill, twill_file,
+}
 
 test "an eight-shaft twill is fitted to four shafts" {
   wide = draft_of("1 2 3 4 5 6 7 8", "1256 2367 3478 1458 1256 2367 3478 1458", "1 2 3 4 5 6 7 8")

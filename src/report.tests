@@ -1,10 +1,4 @@
-import ./fitting { fit }
-import ./samples { Number, Sketch, draft_of, file_of, shed_options }
-import ./wif { read_wif }
-
-fn fitted_to(shafts: Int, draft: Draft) -> Fitted {
-  fit(read_wif(file_of(draft)), Loom { shafts, pedals: 6 })
-}
+import ./samples { Number, Sketch, draft_of, fit_draft, shed_options }
 
 fn summary_of(fitted: Fitted, max_float: Int = 7, is_whole_piece: Bool = false) -> Text {
   summary(fitted, examine_fit(fitted, max_float, is_whole_piece))
@@ -12,7 +6,7 @@ fn summary_of(fitted: Fitted, max_float: Int = 7, is_whole_piece: Bool = false) 
 
 test "the longest float is given, though it's on neither the first thread nor the last" {
   // End 2 lies under picks 4, 5, 1 and 2, over the repeat's edge. Pick 3 lies under ends 1 to 3.
-  fitted = fitted_to(4, draft_of("1 2 3 4", "13 4 123 14 3", "1 2 3 4 5"))
+  fitted = fit_draft(draft_of("1 2 3 4", "13 4 123 14 3", "1 2 3 4 5"))
   expect summary_of(fitted, max_float: 3) == """
     Fitted from 4 shafts to 4 shafts and 5 pedals.
     The cloth is 4 ends by 5 picks, and its repeat is 4 ends by 5 picks.
@@ -22,12 +16,12 @@ test "the longest float is given, though it's on neither the first thread nor th
 
     """
 
-  expect summary_of(fitted_to(4, draft_of("1 2 3 4", "13 123 24", "1 2 3")))
+  expect summary_of(fit_draft(draft_of("1 2 3 4", "13 123 24", "1 2 3")))
     .ends_with("The longest weft float is 3.\n")
 }
 
 test "where no thread is tied down, there's a warning and no length" {
-  expect summary_of(fitted_to(1, draft_of("1 0", "1", "1 1"))) == """
+  expect summary_of(fit_draft(draft_of("1 0", "1", "1 1"), Loom { shafts: 1, pedals: 6 })) == """
     Fitted from 1 shaft to 1 shaft and 1 pedal.
     The cloth is 2 ends by 2 picks, and its repeat is 2 ends by 1 pick.
     Warning: 2 ends in each repeat float further than 7, including 2 never tied down.
@@ -38,7 +32,10 @@ test "where no thread is tied down, there's a warning and no length" {
 
 test "where there are borders, the warning counts the whole cloth's threads" {
   // Each pick floats past the 1,000 ends of the border, and the body's first.
-  fitted = fitted_to(3, draft_of("3 ".repeat(1000) + "1 2 ".repeat(600), "13 2", "2 1 2 1 2 1 1"))
+  fitted = fit_draft(
+    draft_of("3 ".repeat(1000) + "1 2 ".repeat(600), "13 2", "2 1 2 1 2 1 1"),
+    Loom { shafts: 3, pedals: 6 },
+  )
   expect summary_of(fitted, max_float: 1, is_whole_piece: true) == """
     Fitted from 3 shafts to 2 shafts and 2 pedals.
     The cloth is 2,200 ends by 7 picks, and its repeat is 2 ends by 2 picks.
@@ -54,7 +51,8 @@ test "where there are borders, the warning counts the whole cloth's threads" {
 
 test "a last end that never moves is a floating selvedge, but a blank last pick is warned of" {
   // No pedal moves shaft 3.
-  fitted = fitted_to(3, draft_of("1 2 ".repeat(500) + "3", "1 2", "1 2 1 2 0"))
+  fitted =
+    fit_draft(draft_of("1 2 ".repeat(500) + "3", "1 2", "1 2 1 2 0"), Loom { shafts: 3, pedals: 6 })
   expect summary_of(fitted, is_whole_piece: true).lines()[2..] == [
     "The body runs from end 1 to end 1,000.",
     "The body runs from pick 1 to pick 4.",
@@ -67,7 +65,7 @@ test "a last end that never moves is a floating selvedge, but a blank last pick 
 
 test "an end on two shafts takes a long-eyed heddle on each" {
   doubled = draft_of("1 2 12 12 2", "1 2", "1 2")
-  tight = fitted_to(2, doubled)
+  tight = fit_draft(doubled, Loom { shafts: 2, pedals: 6 })
   expect summary_of(tight).lines()[1]
     == "Some ends are on more than one shaft, so they need long-eyed heddles."
   expect shaft_table(tight.draft, tight.sources) == """
@@ -77,7 +75,7 @@ test "an end on two shafts takes a long-eyed heddle on each" {
 
     """
 
-  roomy = fitted_to(3, doubled)
+  roomy = fit_draft(doubled, Loom { shafts: 3, pedals: 6 })
   expect not summary_of(roomy).contains("long-eyed")
   expect shaft_table(roomy.draft, roomy.sources) == """
     Shaft  Heddles  Old shafts
@@ -140,13 +138,13 @@ test "the summary and the table of shafts are true of any fit" (
 ) {
   sent = sketch.draft()
   shed = each(shed_options)
-  fitted = fit(read_wif(file_of(sent)), Loom { shafts, pedals, shed }) catch _ { return }
+  fitted = fit_draft(sent, Loom { shafts, pedals, shed }) catch _ { return }
   expect_true_report(sent, fitted)
 }
 
 test "they're true where picks that moved different shafts share a pedal" {
   sent = draft_of("1 12 2 23", "1 3 2 23", "1 2 3 4")
-  expect_true_report(sent, fitted_to(3, sent))
+  expect_true_report(sent, fit_draft(sent, Loom { shafts: 3, pedals: 6 }))
 }
 
 test "a search that gave up doesn't say that there's no tie-up" {
@@ -158,7 +156,7 @@ test "a search that gave up doesn't say that there's no tie-up" {
 
 test "a change of shed is told before the feet and the heddles" {
   grid = draft_of("14 15 16 24 25 26 34 35 36", "1 2 3 4 5 6", "1 2 3 4 5 6 0")
-  fitted = fit(read_wif(file_of(grid)), Loom { shafts: 6, pedals: 6, shed: :sinking })
+  fitted = fit_draft(grid, Loom { shafts: 6, pedals: 6, shed: :sinking })
   expect_true_report(grid, fitted)
   expect summary_of(fitted).lines()[..4] == [
     "Fitted from 6 shafts to 6 shafts and 6 pedals.",
@@ -174,7 +172,7 @@ test "a change of shed doesn't let an empty dent or a spacer hide a long float" 
     draft_of("1 2 3", "12 13 23", "1 2 1 2 1 0 2 1 2 1 2 3"),
   )
 
-  text = summary_of(fit(read_wif(file_of(sent)), Loom { shafts: 4, pedals: 6, shed: :sinking }))
+  text = summary_of(fit_draft(sent, Loom { shafts: 4, pedals: 6, shed: :sinking }))
   expect text.contains("float is 11.\n")
-  expect text.lines()[2..] == summary_of(fitted_to(4, sent)).lines()[1..]
+  expect text.lines()[2..] == summary_of(fit_draft(sent)).lines()[1..]
 }

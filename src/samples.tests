@@ -1,5 +1,8 @@
 // Drafts for the other tests.
 import ./draft { Draft, End, Pick, Shed }
+import ./fitting { Fitted, fit }
+import ./loom { Loom }
+import ./wif { read_wif }
 
 // Reads "1 23 0" as [[1], [2, 3], []].
 pub fn groups(text: Str) -> List<List<Int>> {
@@ -180,4 +183,10 @@ pub fn file_of(draft: Draft) -> Text {
     + "[TREADLING]\n{numbered_lines(draft.picks.map(pick => pick.pedals))}"
     + "[WARP COLORS]\n{numbered_lines(draft.ends.map(end => [end.color].filter_map(c => c)))}"
     + "[WEFT COLORS]\n{numbered_lines(draft.picks.map(pick => [pick.color].filter_map(c => c)))}"
+}
+
+pub const home_loom = Loom { shafts: 4, pedals: 6 }
+
+pub fn fit_draft(draft: Draft, loom: Loom = home_loom) -> Fitted {
+  fit(read_wif(file_of(draft)), loom)
 }

@@ -3,12 +3,12 @@ import ./draft { Shed }
 import ./fitting { fit }
 import ./loom { Loom }
 import ./repeat { repeat_length }
-import ./samples { Number, Piece, Sketch, draft_of, file_of, shed_options, towel, twill_file }
+import ./samples {
+  Number, Piece, Sketch, draft_of, file_of, fit_draft, shed_options, towel, twill_file,
+}
 import ./wif { read_wif }
 
-fn fitted_from(file: Str, shed: Shed? = none) -> Fitted {
-  fit(read_wif(file), Loom { shafts: 6, pedals: 6, shed })
-}
+fn six_shaft_loom(shed: Shed? = none) -> Loom { Loom { shafts: 6, pedals: 6, shed } }
 
 fn sheet_of(fitted: Fitted, max_float: Int = 7, is_whole_piece: Bool = false) -> Text {
   findings = report.examine_fit(fitted, max_float, is_whole_piece)
@@ -16,7 +16,7 @@ fn sheet_of(fitted: Fitted, max_float: Int = 7, is_whole_piece: Bool = false) ->
 }
 
 test "a whole sheet" {
-  expect sheet_of(fitted_from(twill_file)) == """
+  expect sheet_of(fit(read_wif(twill_file), six_shaft_loom())) == """
     Tweed
     Fitted from 4 shafts to 4 shafts and 4 pedals.
     The cloth is 4 ends by 4 picks, and its repeat is 4 ends by 4 picks.
@@ -67,7 +67,8 @@ test "a whole sheet for a long repeat, whose heddles and yarns are counted over 
     draft.picks[y].color = if y % 2 == 0 { 3 } else { 5 }
   }
 
-  expect sheet_of(fitted_from(file_of(draft) + "[COLOR TABLE]\n5=90,60,30\n")) == """
+  file = file_of(draft) + "[COLOR TABLE]\n5=90,60,30\n"
+  expect sheet_of(fit(read_wif(file), six_shaft_loom())) == """
     Tweed
     Fitted from 2 shafts to 2 shafts and 2 pedals.
     The cloth is 27 ends by 7 picks, and its repeat is 13 ends by 2 picks.
@@ -116,13 +117,13 @@ test "a whole sheet for a long repeat, whose heddles and yarns are counted over 
 }
 
 test "a title can't send commands to a terminal or a printer" {
-  fitted = fitted_from(twill_file)
+  fitted = fit(read_wif(twill_file), six_shaft_loom())
   sheet = threading_sheet("Tweed\x1b[2J", fitted, report.examine(fitted.draft, 7))
   expect sheet.starts_with("Tweed\u{fffd}[2J\n")
 }
 
 test "each long float is given with its side and its place" {
-  sheet = sheet_of(fitted_from(file_of(draft_of("1 2 2 0", "1 2", "1 1 2 1"))), max_float: 2)
+  sheet = sheet_of(fit_draft(draft_of("1 2 2 0", "1 2", "1 1 2 1"), six_shaft_loom()), max_float: 2)
   expect sheet.cut_text("LONG FLOATS IN THE REPEAT\n").1 == """
     End 1 floats over 3 picks, from 4 to 2 of the next repeat.
     End 2 floats under 3 picks, from 4 to 2 of the next repeat.
@@ -167,7 +168,7 @@ test "following the sheet weaves the fitted draft" (sketch: Sketch) {
   draft.picks = draft.picks.repeat(2)
 
   shed = each(shed_options)
-  fitted = fitted_from(file_of(draft), shed) catch _ { return }
+  fitted = fit_draft(draft, six_shaft_loom(shed)) catch _ { return }
   sheet = sheet_of(fitted)
   expect follow(part_of(sheet, "THREADING", "TREADLING"), "Shaft")
     == fitted.draft.ends.map(end => (end.shafts, end.color))
@@ -198,7 +199,7 @@ test "following the sheet weaves the fitted draft" (sketch: Sketch) {
 }
 
 test "a towel is threaded and woven a part at a time" {
-  sheet = sheet_of(fitted_from(file_of(towel())), is_whole_piece: true)
+  sheet = sheet_of(fit_draft(towel(), six_shaft_loom()), is_whole_piece: true)
   expect part_of(sheet, "THREADING", "COLORS") == """
     Ends 1 to 1
     Thread this end once.
@@ -262,7 +263,7 @@ fn follow_parts(text: Str, thread: Str, label: Str) -> List<(List<Int>, Int?)> {
 }
 
 test "following the sheet's borders and body weaves the fitted draft" (piece: Piece) {
-  fitted = fitted_from(file_of(piece.draft())) catch _ { return }
+  fitted = fit_draft(piece.draft(), six_shaft_loom()) catch _ { return }
   sheet = sheet_of(fitted, is_whole_piece: true)
   threading = part_of(sheet, "THREADING", "TREADLING")
   treadling = part_of(sheet, "TREADLING", "COLORS")
@@ -292,7 +293,7 @@ fn all_blank_line(thread: Str, crossed: Str) -> Text {
 }
 
 test "where each pick is blank with one shed or the other, no end is tied down" {
-  fitted = fitted_from(file_of(draft_of("1", "1", "0 1")), :sinking)
+  fitted = fit_draft(draft_of("1", "1", "0 1"), six_shaft_loom(:sinking))
   expect sheet_of(fitted).ends_with("""
     End 1 lies over every pick, and is never tied down.
     Pick 1 lies over every end, and is never tied down.
@@ -352,7 +353,7 @@ test "the sheet lists just the long floats of the cloth that was sent" (
   max_float: Number,
 ) {
   sent = sketch.draft()
-  fitted = fitted_from(file_of(sent), each(shed_options)) catch _ { return }
+  fitted = fit_draft(sent, six_shaft_loom(each(shed_options))) catch _ { return }
   tile = report.examine(fitted.draft, max_float).tile
   rows = sent.picks[..tile.picks.size].map(pick => sent.row(pick)[..tile.ends.size].list())
   columns = List.filled_by(tile.ends.size, x => rows.map(row => row[x]))
@@ -378,7 +379,7 @@ test "a towel's list has the floats of its borders and of the body's first repea
   // With a wider stripe, end 19 is in the border. It's on the same shaft as end 3.
   var draft = towel()
   draft.ends[18].color = 3
-  sheet = sheet_of(fitted_from(file_of(draft)), max_float: 2, is_whole_piece: true)
+  sheet = sheet_of(fit_draft(draft, six_shaft_loom()), max_float: 2, is_whole_piece: true)
   expect sheet.cut_text("\nLONG FLOATS IN THE REPEAT AND THE BORDERS\n").1 == """
     End 3 floats over 3 picks, from 20 to 22.
     End 19 floats over 3 picks, from 20 to 22.
@@ -483,7 +484,7 @@ test "a whole piece's warnings and list have just the long floats of the cloth t
   max_float: Number,
 ) {
   sent = piece.draft()
-  fitted = fitted_from(file_of(sent), each(shed_options)) catch _ { return }
+  fitted = fit_draft(sent, six_shaft_loom(each(shed_options))) catch _ { return }
   rows = sent.picks.map(pick => sent.row(pick))
   columns = List.filled_by(sent.ends.size, x => rows.map(row => row[x]))
   warp = Direction {
@@ -520,6 +521,7 @@ test "a whole piece's warnings and list have just the long floats of the cloth t
 test "--borders changes no sheet where there are none" {
   (threading, treadling) =
     each(("1 2 3 4 ".repeat(3), "1 2 3 4 ".repeat(2)), ("0 1 2 4 3", "1 3 2"))
-  fitted = fitted_from(file_of(draft_of(threading, "12 23 34 14", treadling)), each(shed_options))
+  fitted =
+    fit_draft(draft_of(threading, "12 23 34 14", treadling), six_shaft_loom(each(shed_options)))
   expect sheet_of(fitted, max_float: 1, is_whole_piece: true) == sheet_of(fitted, max_float: 1)
 }
