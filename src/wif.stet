@@ -1,6 +1,7 @@
 // Drafts in the Weaving Information File format, version 1.1. WIF calls a pedal a treadle.
 import ./draft { Draft, End, Palette, Pick }
 import ./ini { Entry, Ini, Section }
+import ./wif_plan { choose_plan, count_picks }
 import ./wif_sections { BadDraft, Count, Sections, parse_number }
 
 // Whether some ends, and some picks, have a thickness or a spacing of their own.
@@ -24,73 +25,39 @@ fn is_uneven(sections: Sections, side: Str) -> Bool {
   )
 }
 
+// A file with several faults is refused for the first that's met here.
 fn read_draft(sections: Sections, file_size: Int) -> Draft {
   for name in ["WIF", "THREADING"] {
     if not sections.has(name) { fail BadDraft { reason: "there's no [{name}] section" } }
   }
 
   check_nothing_is_lost(sections)
-  shafts = loom_count(sections, "Shafts", "shaft")
-  ends = Count { size: thread_count(sections, "WARP", ["THREADING"]), noun: "end" }
+  shaft_count = sections.number("WEAVING", "Shafts")
+    else fail BadDraft { reason: "[WEAVING] has no Shafts" }
+  shafts = Count { size: shaft_count, noun: "shaft" }
+  ends = Count { size: count_ends(sections), noun: "end" }
   check_file_can_hold("WARP", ends.size, file_size)
-  listed = Count { size: thread_count(sections, "WEFT", ["TREADLING", "LIFTPLAN"]), noun: "pick" }
+  pick_counts = count_picks(sections)
   threading = sections.lists("THREADING", ends, shafts)
-  treadling = read_treadling(sections, shafts, listed)
-  lifts = sections.lists("LIFTPLAN", listed, shafts)
-  has_liftplan = not sections.entries("LIFTPLAN").is_empty()
-  if treadling is none and not has_liftplan {
-    fail BadDraft { reason: "there's no [LIFTPLAN], and no [TREADLING] with a [TIEUP]" }
-  }
-
-  // Some programs fill the one that they don't use with zeros. Its lines aren't picks.
-  is_treadled = treadling?.moves_a_shaft() else false
-  is_lifted = not lifts.is_empty()
-  is_lifted_alone = is_lifted and not is_treadled
-  pick_count = if is_lifted_alone {
-    thread_count(sections, "WEFT", ["LIFTPLAN"])
-  } else {
-    listed.size
-  }
-
-  check_file_can_hold("WEFT", pick_count, file_size)
+  plan = choose_plan(sections, shafts, pick_counts)
+  check_file_can_hold("WEFT", plan.checked_picks, file_size)
 
   shades = sections.numbered("COLOR TABLE")
   warp_colors = thread_colors(sections, "WARP", ends.size, shades)
-  threaded = Draft {
-    shaft_count: shafts.size,
+  is_rising = sections.flag("WEAVING", "Rising Shed") else true
+  weft_colors = thread_colors(sections, "WEFT", plan.checked_picks, shades)
+  plan.moves.applied_to(Draft {
+    shaft_count,
     pedal_count: 0,
-    shed: if sections.flag("WEAVING", "Rising Shed") == false { :sinking } else { :rising },
+    shed: if is_rising { :rising } else { :sinking },
     ends: List.filled_by(ends.size, x => End {
       shafts: threading.get(x + 1) else [],
       color: warp_colors[x],
     }),
-    picks: thread_colors(sections, "WEFT", pick_count, shades)
-      .map(color => Pick { pedals: [], color }),
+    picks: List.filled_by(plan.pick_count, y => Pick { pedals: [], color: weft_colors[y] }),
     tie_up: Map(),
     palette: Palette { range: sections.value("COLOR PALETTE", "Range"), colors: shades },
-  }
-
-  if is_lifted_alone { return with_liftplan(threaded, lifts) }
-  used = treadling else return with_liftplan(threaded, lifts)
-  treadled = with_treadling(threaded, used, loom_count(sections, "Treadles", "treadle"))
-  if is_lifted {
-    check_picks_agree(treadled, with_liftplan(threaded, lifts))
-  } else if is_treadled and has_liftplan {
-    count = thread_count(sections, "WEFT", ["TREADLING"])
-    return Draft { ..treadled, picks: treadled.picks[..count] }
-  }
-
-  treadled
-}
-
-fn check_picks_agree(treadled: Draft, lifted: Draft) {
-  for y, pick in treadled.picks {
-    if treadled.row(pick) != lifted.row(lifted.picks[y]) {
-      fail BadDraft {
-        reason: "[TREADLING] and [LIFTPLAN] weave different cloth, first at pick {y + 1}",
-      }
-    }
-  }
+  })
 }
 
 // The sections that the cloth is read from.
@@ -120,21 +87,11 @@ fn check_nothing_is_lost(sections: Sections) {
   }
 }
 
-fn loom_count(sections: Sections, key: Str, noun: Str) -> Count {
-  size = sections.number("WEAVING", key) else fail BadDraft { reason: "[WEAVING] has no {key}" }
-  Count { size, noun }
-}
-
-// Returns the highest key of these sections, or 0 if they have no lines.
-fn last_listed(sections: Sections, listings: [Str]) -> Int {
-  listings.flat_map(name => sections.numbered(name).keys()).max() else 0
-}
-
-// If the file doesn't say how many threads there are, they run to the last one that it lists.
-fn thread_count(sections: Sections, side: Str, listings: [Str]) -> Int {
-  last = last_listed(sections, listings)
-  count = sections.number(side, "Threads") else last
-  if count == 0 { fail BadDraft { reason: "[{side}] has no threads" } }
+// If the file doesn't say how many ends there are, they run to the last one that it lists.
+fn count_ends(sections: Sections) -> Int {
+  last = sections.last_key("THREADING")
+  count = sections.number("WARP", "Threads") else last
+  if count == 0 { fail BadDraft { reason: "[WARP] has no threads" } }
   count
 }
 
@@ -179,39 +136,6 @@ fn parse_shade(text: Str) -> (Int, Int, Int)? {
   [some(red), some(green), some(blue)] =
     text.split(',').map(part => part.trim().to_int()) else return none
   (red, green, blue)
-}
-
-// The maps leave out a pedal that's tied to no shaft, and a pick that presses no pedal.
-data Treadling { tie_up: Map<Int, List<Int>>, presses: Map<Int, List<Int>> }
-
-fn Treadling.moves_a_shaft(self) -> Bool {
-  @presses.any((_, pedals) => pedals.any(pedal => @tie_up.has(pedal)))
-}
-
-fn read_treadling(sections: Sections, shafts: Count, picks: Count) -> Treadling? {
-  if ["TIEUP", "TREADLING"].any(name => sections.numbered(name).is_empty()) { return none }
-
-  // Only a treadling that's used has to give its count of pedals, and that isn't known yet.
-  count = sections.number("WEAVING", "Treadles")
-  tied = Count { size: count else last_listed(sections, ["TIEUP"]), noun: "treadle" }
-  pressed = Count { size: count else Int.max_value(), noun: "treadle" }
-  Treadling {
-    tie_up: sections.lists("TIEUP", tied, shafts),
-    presses: sections.lists("TREADLING", picks, pressed),
-  }
-}
-
-fn with_treadling(threaded: Draft, treadling: Treadling, pedals: Count) -> Draft {
-  var draft = Draft { ..threaded, pedal_count: pedals.size, tie_up: treadling.tie_up }
-  for pick, pressed in treadling.presses { draft.picks[pick - 1].pedals = pressed }
-  draft
-}
-
-// A liftplan lists the shafts of each pick, which is like giving each pick a pedal of its own.
-fn with_liftplan(threaded: Draft, lifts: Map<Int, List<Int>>) -> Draft {
-  var draft = Draft { ..threaded, pedal_count: threaded.picks.size, tie_up: lifts }
-  for y in 0..draft.picks.size { draft.picks[y].pedals = [y + 1] }
-  draft
 }
 
 // These don't mention shafts or pedals, so they hold for any draft of the same cloth. Any other

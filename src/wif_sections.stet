@@ -83,6 +83,9 @@ pub fn Sections.numbered(self, section: Str) -> Map<Int, Text> {
   values
 }
 
+// Returns the highest key of such a section, or 0 if it has no lines.
+pub fn Sections.last_key(self, section: Str) -> Int { @numbered(section).keys().max() else 0 }
+
 // How many shafts, pedals, ends or picks a draft has.
 pub data Count { size: Int, noun: Text }
 
@@ -93,8 +96,8 @@ fn Count.check(self, number: Int, section: Str) {
 }
 
 // Reads a section of lines such as 3=1,4. The lists come sorted and without repeats, and without 0,
-// which stands for none.
-pub fn Sections.lists(self, section: Str, keys: Count, items: Count) -> Map<Int, List<Int>> {
+// which stands for none. With no count of the items, any number will do.
+pub fn Sections.lists(self, section: Str, keys: Count, items: Count?) -> Map<Int, List<Int>> {
   var lists = Map<Int, List<Int>>()
   for key, value in @numbered(section) {
     var list = List<Int>()
@@ -102,7 +105,7 @@ pub fn Sections.lists(self, section: Str, keys: Count, items: Count) -> Map<Int,
       if word.is_blank() { continue }
       number = parse_number(word.trim(), "each part of [{section}] {key}")
       if number == 0 { continue }
-      items.check(number, section)
+      if items is some(count) { count.check(number, section) }
       list.push(number)
     }
 
