@@ -83,7 +83,7 @@ pub const twill_file = """
 
   """
 
-// This is written out from NOTES.md, and mustn't use `carried_sections`.
+// This is written out from README.md's list of names, and mustn't use `known_sections`.
 pub fn sections_to_keep() -> List<Text> {
   var names: List<Text> = ["TEXT", "NOTES", "COLOR PALETTE", "COLOR TABLE"]
   for side in ["WARP", "WEFT"] {

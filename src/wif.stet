@@ -1,6 +1,7 @@
 // Drafts in the Weaving Information File format, version 1.1. WIF calls a pedal a treadle.
 import ./draft { Draft, End, Palette, Pick }
 import ./ini { Entry, Ini, Section }
+import ./wif_names { Role, is_unknown_key, known_sections }
 import ./wif_plan { choose_plan, count_picks }
 import ./wif_sections { BadDraft, Count, Sections, parse_number }
 
@@ -14,15 +15,16 @@ pub fn read_wif(file: [u8]) -> Wif {
   Wif {
     draft: read_draft(sections, file.size),
     title: sections.text("TEXT", "Title"),
-    uneven: Uneven { ends: is_uneven(sections, "WARP"), picks: is_uneven(sections, "WEFT") },
+    uneven: Uneven {
+      ends: has_lines_for(sections, :end_sizes),
+      picks: has_lines_for(sections, :pick_sizes),
+    },
     sections,
   }
 }
 
-fn is_uneven(sections: Sections, side: Str) -> Bool {
-  ["THICKNESS", "SPACING", "THICKNESS ZOOM", "SPACING ZOOM"].any(
-    kind => not sections.entries("{side} {kind}").is_empty()
-  )
+fn has_lines_for(sections: Sections, role: Role) -> Bool {
+  known_sections.any((name, known) => known == role and not sections.entries(name).is_empty())
 }
 
 // A file with several faults is refused for the first that's met here.
@@ -60,25 +62,10 @@ fn read_draft(sections: Sections, file_size: Int) -> Draft {
   })
 }
 
-// The sections that the cloth is read from.
-const cloth_sections: List<Text> = [
-  "WEAVING",
-  "WARP",
-  "WEFT",
-  "THREADING",
-  "TIEUP",
-  "TREADLING",
-  "LIFTPLAN",
-  "COLOR PALETTE",
-  "COLOR TABLE",
-  "WARP COLORS",
-  "WEFT COLORS",
-]
-
 // Most sections are optional, so a file that's lost some may still read, as another cloth.
 fn check_nothing_is_lost(sections: Sections) {
-  for name in cloth_sections {
-    if sections.flag("CONTENTS", name) == true and not sections.has(name) {
+  for name, role in known_sections {
+    if role.is_cloth and sections.flag("CONTENTS", name) == true and not sections.has(name) {
       fail BadDraft {
         reason: "[CONTENTS] lists [{name}], which isn't there, so the file may be cut short. "
           + "If it's whole, take that line out of [CONTENTS]",
@@ -138,31 +125,6 @@ fn parse_shade(text: Str) -> (Int, Int, Int)? {
   (red, green, blue)
 }
 
-// These don't mention shafts or pedals, so they hold for any draft of the same cloth. Any other
-// section may describe the old loom.
-const carried_sections: List<Text> = [
-  "TEXT",
-  "NOTES",
-  "COLOR PALETTE",
-  "COLOR TABLE",
-  "WARP SYMBOL PALETTE",
-  "WARP SYMBOL TABLE",
-  "WEFT SYMBOL PALETTE",
-  "WEFT SYMBOL TABLE",
-  "WARP COLORS",
-  "WARP SYMBOLS",
-  "WARP SPACING",
-  "WARP SPACING ZOOM",
-  "WARP THICKNESS",
-  "WARP THICKNESS ZOOM",
-  "WEFT COLORS",
-  "WEFT SYMBOLS",
-  "WEFT SPACING",
-  "WEFT SPACING ZOOM",
-  "WEFT THICKNESS",
-  "WEFT THICKNESS ZOOM",
-]
-
 // A section that's neither read nor kept, or else a key that a section shouldn't have. The names
 // are spelled as in the file.
 pub data Ignored { section: Text, key: Text? = none }
@@ -172,9 +134,7 @@ pub fn Wif.ignored(self) -> List<Ignored> {
   var ignored = List<Ignored>()
   for section in @sections.list() {
     name = section.name.upper_ascii()
-    if not (name is "WIF" | "CONTENTS" or cloth_sections.has(name) or carried_sections.has(name)) {
-      ignored.push(Ignored { section: section.name })
-    }
+    if not known_sections.has(name) { ignored.push(Ignored { section: section.name }) }
 
     for entry in section.entries {
       if is_unknown_key(name, entry.key.upper_ascii()) {
@@ -184,29 +144,6 @@ pub fn Wif.ignored(self) -> List<Ignored> {
   }
 
   ignored
-}
-
-const weaving_keys: List<Text> = ["SHAFTS", "TREADLES", "RISING SHED"]
-
-const side_keys: List<Text> = [
-  "THREADS",
-  "COLOR",
-  "UNITS",
-  "SPACING",
-  "THICKNESS",
-  "SPACING ZOOM",
-  "THICKNESS ZOOM",
-  "SYMBOL",
-  "SYMBOL NUMBER",
-]
-
-// Both names are in capitals.
-fn is_unknown_key(section: Str, key: Str) -> Bool {
-  match section {
-    "WEAVING" => not weaving_keys.has(key)
-    "WARP" | "WEFT" => not side_keys.has(key)
-    else => false
-  }
 }
 
 // Writes the draft's threading, tie-up and treadling. The yarns, with their colors, and the
@@ -224,7 +161,9 @@ pub fn write_wif(draft: Draft, source: Sections) -> Text {
 
   for section in source.list() {
     name = section.name.upper_ascii()
-    if carried_sections.has(name) { body.push(Section { name, entries: section.entries }) }
+    if known_sections.get(name) is some(role) and role.is_kept {
+      body.push(Section { name, entries: section.entries })
+    }
   }
 
   body.push(list_section("THREADING", draft.ends.map(end => end.shafts)))

@@ -1,5 +1,6 @@
 // The sections of a WIF file, and the kinds of value in them. WIF ignores the case of names.
 import ./ini { Entry, Section }
+import ./wif_names { known_sections }
 
 // The file is INI, but doesn't describe one cloth.
 pub data BadDraft { reason: Text }
@@ -16,7 +17,7 @@ pub fn Sections.new(all: [Section]) -> Sections {
   }
 
   for name in sections.by_name.keys() {
-    if name is "WIF" | "CONTENTS" { continue }
+    if known_sections.get(name) == :header { continue }
     if sections.flag("CONTENTS", name) == false { sections.by_name.retain((key, _) => key != name) }
   }
 
