@@ -4,7 +4,8 @@ import ./draft { Draft, is_same_cloth }
 import ./loom { Loom }
 import ./pedals { derive_pedals }
 import ./shafts { Group, Rethreaded, combine_shafts }
-import ./wif { Uneven, Wif, read_wif, write_wif }
+import ./wif { Uneven, Wif, read_wif }
+import ./wif_writer { write_wif }
 
 pub type Fitted {
   pub readonly original: Draft,
