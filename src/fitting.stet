@@ -4,7 +4,7 @@ import ./draft { Draft, is_same_cloth }
 import ./loom { Loom }
 import ./pedals { derive_pedals }
 import ./shafts { Group, Rethreaded, combine_shafts }
-import ./wif { Uneven, Wif, read_wif }
+import ./wif { Wif, read_wif }
 import ./wif_writer { write_wif }
 
 pub type Fitted {
@@ -13,7 +13,6 @@ pub type Fitted {
   pub readonly file: Text,
   pub readonly draft: Draft,                // as it was read back from the file
   pub readonly sources: List<List<Group>>,  // the old shafts that each new one replaces
-  pub readonly uneven: Uneven,
 }
   claim is_same_cloth(@original, @draft)
   claim @loom.has_room_for(@draft)
@@ -46,9 +45,7 @@ pub data FailedCheck {}
 
 pub fn fit(source: Wif, loom: Loom) -> Fitted {
   claim if succeeds {
-    identical(result.original, source.draft)
-      and result.uneven == source.uneven
-      and result.loom == loom
+    identical(result.original, source.draft) and result.loom == loom
   }
 
   claim if succeeds {
@@ -70,12 +67,5 @@ pub fn fit(source: Wif, loom: Loom) -> Fitted {
     fail FailedCheck {}
   }
 
-  Fitted {
-    original: source.draft,
-    loom,
-    file,
-    draft,
-    sources: rethreaded.sources,
-    uneven: source.uneven,
-  }
+  Fitted { original: source.draft, loom, file, draft, sources: rethreaded.sources }
 }

@@ -9,7 +9,8 @@ import ./loom { AtLeastOne, Feet, Loom }
 import ./pedals { TooFewPedals }
 import ./report
 import ./sheet { threading_sheet }
-import ./wif { Ignored, Wif, read_wif }
+import ./wif { Wif, read_wif }
+import ./wif_remarks { Ignored, Remarks }
 import ./wif_sections { BadDraft }
 
 // Rearranges a WIF weaving draft for a smaller loom, without changing the cloth.
@@ -111,30 +112,34 @@ fn save(input: Path, folder: Path, draft: Output, sheet: Output) {
 }
 
 fn warn_of(names: [Ignored]) {
-  claim every name in names { io.print_error(report.ignored_warning(name)) called }
+  claim every name in names { io.print_error(name.warning()) called }
 
-  for name in names { io.print_error(report.ignored_warning(name)) }
+  for name in names { io.print_error(name.warning()) }
 }
 
-// This is a checked fit of the file that the weaver named, to the loom that they described.
-spec fn is_asked_for(fitted: Fitted, options: Options) -> Bool {
+// This was read from the file that the weaver named.
+spec fn is_named(sent: Wif, options: Options) -> Bool {
+  any io.read(path, _) returned contents {
+    path == options.draft.path()
+      and any read_wif(file) returned source { file == contents and identical(source, sent) }
+  }
+}
+
+// This is a checked fit of that file, to the loom that the weaver described.
+spec fn is_asked_for(fitted: Fitted, sent: Wif, options: Options) -> Bool {
   fitted.loom.shafts == options.shafts
     and fitted.loom.pedals == options.pedals
     and fitted.loom.feet == options.feet
     and fitted.draft.shed == (options.shed else fitted.original.shed)
-    and any io.read(path, _) returned contents {
-      path == options.draft.path() and any read_wif(file) returned source {
-        file == contents
-          and identical(source.draft, fitted.original)
-          and source.uneven == fitted.uneven
-      }
-    }
+    and is_named(sent, options)
+    and identical(sent.draft, fitted.original)
 }
 
-spec fn is_sheet_for(fitted: Fitted, options: Options, text: Str) -> Bool {
-  any threading_sheet(_, shown, findings) returned sheet {
+spec fn is_sheet_for(fitted: Fitted, remarks: Remarks, options: Options, text: Str) -> Bool {
+  any threading_sheet(_, shown, findings, told) returned sheet {
     sheet == text
       and identical(shown, fitted)
+      and told == remarks
       and identical(findings, report.examine_fit(fitted, options.max_float, options.borders))
   }
 }
@@ -145,19 +150,23 @@ fn run(options: Options) {
   // There's only one fit, so the draft, the sheet and the summary are all about the same one.
   claim fit.calls.size <= 1
   claim before save(input, _, draft, sheet) {
-    input == options.draft.path() and any fit(_, _) returned fitted {
-      is_asked_for(fitted, options)
+    input == options.draft.path() and any fit(sent, _) returned fitted {
+      is_asked_for(fitted, sent, options)
         and draft.text == fitted.file
-        and is_sheet_for(fitted, options, sheet.text)
+        and is_sheet_for(fitted, sent.remarks, options, sheet.text)
     }
   }
 
   // The weaver is told of the floats on every run that succeeds, once both files are saved.
   claim if succeeds { Console.print called }
   claim before Console.print(text) {
-    save returned _ and any fit(_, _) returned fitted {
+    save returned _ and any fit(sent, _) returned fitted {
       text.starts_with(
-        report.summary(fitted, report.examine_fit(fitted, options.max_float, options.borders))
+        report.summary(
+          fitted,
+          report.examine_fit(fitted, options.max_float, options.borders),
+          sent.remarks,
+        )
       )
     }
   }
@@ -165,7 +174,7 @@ fn run(options: Options) {
   // Such a run also warns of the names that were ignored, once both files are saved.
   claim if succeeds { warn_of called }
   claim before warn_of(names) {
-    save returned _ and any read_wif(_) returned sent { names == sent.ignored() }
+    save returned _ and any fit(sent, _) returned _ { names == sent.remarks.ignored }
   }
 
   input = options.draft.path()
@@ -185,15 +194,16 @@ fn run(options: Options) {
   draft = Output { path: "{folder}/{name}-fitted.wif", text: fitted.file }
   sheet = Output {
     path: "{folder}/{name}-threading.txt",
-    text: threading_sheet(source.title else name, fitted, findings),
+    text: threading_sheet(name, fitted, findings, source.remarks),
   }
 
   save(input, folder, draft, sheet) catch io.Error(e) {
     fail Failure { trouble: :not_written, message: e.unquoted() }
   }
 
-  warn_of(source.ignored())
-  Console.print("{report.summary(fitted, findings)}Wrote {draft.path} and {sheet.path}.")
+  warn_of(source.remarks.ignored)
+  summary = report.summary(fitted, findings, source.remarks)
+  Console.print("{summary}Wrote {draft.path} and {sheet.path}.")
 }
 
 fn main() -> u8 {

@@ -1,5 +1,4 @@
 // Tells the weaver how a fit came out, or why there isn't one.
-import printf
 import unicode
 import ./borders { Part, find_body }
 import ./draft { Draft, End, Shed }
@@ -12,7 +11,7 @@ import ./loom { Loom }
 import ./pedals { TooFewPedals }
 import ./repeat { one_repeat }
 import ./shafts { Group, Rethreaded }
-import ./wif { Ignored }
+import ./wif_remarks { Remarks }
 
 // What was found out about a fitted draft. A direction has a body only if it has borders. Then it
 // has no repeat as a whole, so `tile` and `floats` have all of its threads.
@@ -177,15 +176,15 @@ fn size_of(ends: Int, picks: Int) -> Text {
   "{ends.with_noun("end", "ends")} by {picks.with_noun("pick", "picks")}"
 }
 
-pub fn summary(fitted: Fitted, findings: Findings) -> Text {
+pub fn summary(fitted: Fitted, findings: Findings, remarks: Remarks) -> Text {
   claim result.starts_with(fit_line(fitted) + shed_line(fitted.original.shed, fitted.draft.shed))
   claim result.ends_with(
     longest_float_line("warp", findings.floats.ends)
       + float_warning("end", findings.woven_ends(), findings.max_float, findings.warp_body)
       + longest_float_line("weft", findings.floats.picks)
       + float_warning("pick", findings.floats.picks, findings.max_float, findings.weft_body)
-      + uneven_line("ends", fitted.uneven.ends)
-      + uneven_line("picks", fitted.uneven.picks)
+      + uneven_line("ends", remarks.has_uneven_ends)
+      + uneven_line("picks", remarks.has_uneven_picks)
   )
 
   draft = fitted.draft
@@ -216,8 +215,8 @@ pub fn summary(fitted: Fitted, findings: Findings) -> Text {
   text.add(float_warning("end", findings.woven_ends(), findings.max_float, findings.warp_body))
   text.add(longest_float_line("weft", findings.floats.picks))
   text.add(float_warning("pick", findings.floats.picks, findings.max_float, findings.weft_body))
-  text.add(uneven_line("ends", fitted.uneven.ends))
-  text.add(uneven_line("picks", fitted.uneven.picks))
+  text.add(uneven_line("ends", remarks.has_uneven_ends))
+  text.add(uneven_line("picks", remarks.has_uneven_picks))
   text
 }
 
@@ -274,11 +273,6 @@ fn float_warning(thread: Str, floats: [Float], max_float: Int, body: Part?) -> T
   endless = floats.count(float => float.run is none)
   untied = if endless > 0 { ", including {endless} never tied down" } else { "" }
   "Warning: {threads} further than {max_float}{untied}.\n"
-}
-
-pub fn ignored_warning(ignored: Ignored) -> Text {
-  key_in = if ignored.key is some(key) { "{key} in " } else { "" }
-  printf.replace_control_chars("Warning: ignored {key_in}[{ignored.section}].")
 }
 
 // An end that's on several shafts takes a heddle on each of them.

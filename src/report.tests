@@ -1,7 +1,7 @@
 import ./samples { Number, Sketch, draft_of, fit_draft, shed_options }
 
 fn summary_of(fitted: Fitted, max_float: Int = 7, is_whole_piece: Bool = false) -> Text {
-  summary(fitted, examine_fit(fitted, max_float, is_whole_piece))
+  summary(fitted, examine_fit(fitted, max_float, is_whole_piece), Remarks {})
 }
 
 test "the longest float is given, though it's on neither the first thread nor the last" {

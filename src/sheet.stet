@@ -6,11 +6,13 @@ import ./draft { Draft }
 import ./fitting { Fitted }
 import ./floats { Float }
 import ./report { Findings }
+import ./wif_remarks { Remarks }
 
 const threads_per_line = 12  // Weavers thread in fours, and this many fit across a page.
 
-pub fn threading_sheet(title: Str, fitted: Fitted, findings: Findings) -> Text {
-  claim result.contains(report.summary(fitted, findings))
+// `name` heads the sheet if the draft has no title.
+pub fn threading_sheet(name: Str, fitted: Fitted, findings: Findings, remarks: Remarks) -> Text {
+  claim result.contains(report.summary(fitted, findings, remarks))
   claim result.ends_with(long_floats(findings))
 
   draft = fitted.draft
@@ -19,8 +21,9 @@ pub fn threading_sheet(title: Str, fitted: Fitted, findings: Findings) -> Text {
   picks = tile.picks.map(pick => Step { numbers: pick.pedals, color: pick.color })
   has_borders = findings.warp_body is not none or findings.weft_body is not none
   and_borders = if has_borders { " AND THE BORDERS" } else { "" }
+  title = remarks.title else name
   parts = [
-    (printf.replace_control_chars(title), report.summary(fitted, findings)),
+    (printf.replace_control_chars(title), report.summary(fitted, findings, remarks)),
     ("SHAFTS", report.shaft_table(draft, fitted.sources)),
     ("TIE-UP", tie_up(draft)),
     ("THREADING", sequence_in_parts(:threading, ends, draft.ends.size, findings.warp_body)),

@@ -12,7 +12,7 @@ fn six_shaft_loom(shed: Shed? = none) -> Loom { Loom { shafts: 6, pedals: 6, she
 
 fn sheet_of(fitted: Fitted, max_float: Int = 7, is_whole_piece: Bool = false) -> Text {
   findings = report.examine_fit(fitted, max_float, is_whole_piece)
-  threading_sheet("Tweed", fitted, findings)
+  threading_sheet("Tweed", fitted, findings, Remarks {})
 }
 
 test "a whole sheet" {
@@ -118,7 +118,9 @@ test "a whole sheet for a long repeat, whose heddles and yarns are counted over 
 
 test "a title can't send commands to a terminal or a printer" {
   fitted = fit(read_wif(twill_file), six_shaft_loom())
-  sheet = threading_sheet("Tweed\x1b[2J", fitted, report.examine(fitted.draft, 7))
+  hostile = "Tweed\x1b[2J"
+  (name, remarks) = each((hostile, Remarks {}), ("tweed", Remarks { title: hostile }))
+  sheet = threading_sheet(name, fitted, report.examine(fitted.draft, 7), remarks)
   expect sheet.starts_with("Tweed\u{fffd}[2J\n")
 }
 

@@ -1,30 +1,16 @@
 // Reads a draft in the Weaving Information File format, version 1.1. WIF calls a pedal a treadle.
 import ./draft { Draft, End, Palette, Pick }
 import ./ini { Ini }
-import ./wif_names { Role, is_unknown_key, known_sections }
+import ./wif_names { known_sections }
 import ./wif_plan { choose_plan, count_picks }
+import ./wif_remarks { Remarks, read_remarks }
 import ./wif_sections { BadDraft, Count, Sections, parse_number }
 
-// Whether some ends, and some picks, have a thickness or a spacing of their own.
-pub data Uneven { ends: Bool, picks: Bool }
-
-pub data Wif { draft: Draft, title: Text?, uneven: Uneven, sections: Sections }
+pub data Wif { draft: Draft, remarks: Remarks, sections: Sections }
 
 pub fn read_wif(file: [u8]) -> Wif {
   sections = Sections.new(Ini.parse(file))
-  Wif {
-    draft: read_draft(sections, file.size),
-    title: sections.text("TEXT", "Title"),
-    uneven: Uneven {
-      ends: has_lines_for(sections, :end_sizes),
-      picks: has_lines_for(sections, :pick_sizes),
-    },
-    sections,
-  }
-}
-
-fn has_lines_for(sections: Sections, role: Role) -> Bool {
-  known_sections.any((name, known) => known == role and not sections.entries(name).is_empty())
+  Wif { draft: read_draft(sections, file.size), remarks: read_remarks(sections), sections }
 }
 
 // A file with several faults is refused for the first that's met here.
@@ -123,25 +109,4 @@ fn parse_shade(text: Str) -> (Int, Int, Int)? {
   [some(red), some(green), some(blue)] =
     text.split(',').map(part => part.trim().to_int()) else return none
   (red, green, blue)
-}
-
-// A section that's neither read nor kept, or else a key that a section shouldn't have. The names
-// are spelled as in the file.
-pub data Ignored { section: Text, key: Text? = none }
-
-// Returns them in the file's order.
-pub fn Wif.ignored(self) -> List<Ignored> {
-  var ignored = List<Ignored>()
-  for section in @sections.list() {
-    name = section.name.upper_ascii()
-    if not known_sections.has(name) { ignored.push(Ignored { section: section.name }) }
-
-    for entry in section.entries {
-      if is_unknown_key(name, entry.key.upper_ascii()) {
-        ignored.push(Ignored { section: section.name, key: entry.key })
-      }
-    }
-  }
-
-  ignored
 }

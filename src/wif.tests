@@ -342,7 +342,7 @@ test "private sections change nothing, wherever they are and whatever is in them
 ) {
   plain = read_wif(twill_file)
   source = read_wif(with_private_sections(privates))
-  expect source.draft == plain.draft and source.title == plain.title
+  expect source.draft == plain.draft and source.remarks == plain.remarks
   expect write_wif(source.draft, source.sections) == write_wif(plain.draft, plain.sections)
 }
 

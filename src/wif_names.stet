@@ -59,11 +59,11 @@ const side_keys: List<Text> = [
   "SYMBOL NUMBER",
 ]
 
-// Only the keys of these three sections are checked.
-pub fn is_unknown_key(section: Str, key: Str) -> Bool {
+// Returns none for a section whose keys aren't checked.
+pub fn known_keys(section: Str) -> [Text]? {
   match section {
-    "WEAVING" => not weaving_keys.has(key)
-    "WARP" | "WEFT" => not side_keys.has(key)
-    else => false
+    "WEAVING" => weaving_keys
+    "WARP" | "WEFT" => side_keys
+    else => none
   }
 }

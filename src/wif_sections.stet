@@ -25,7 +25,7 @@ pub fn Sections.new(all: [Section]) -> Sections {
 }
 
 // They're in the file's order and spelling.
-pub fn Sections.list(self) -> List<Section> { @by_name.values() }
+pub fn Sections.names(self) -> List<Text> { @by_name.map((_, section) => section.name) }
 
 pub fn Sections.has(self, section: Str) -> Bool { @by_name.has(section) }
 

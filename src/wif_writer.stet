@@ -17,10 +17,10 @@ pub fn write_wif(draft: Draft, source: Sections) -> Text {
     side_section(source, "WEFT", draft.picks.size),
   ].list()
 
-  for section in source.list() {
-    name = section.name.upper_ascii()
+  for section in source.names() {
+    name = section.upper_ascii()
     if known_sections.get(name) is some(role) and role.is_kept {
-      body.push(Section { name, entries: section.entries })
+      body.push(Section { name, entries: source.entries(name) })
     }
   }
 
