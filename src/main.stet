@@ -3,12 +3,14 @@ import cli
 import io
 import printf
 import ./draft { Shed }
+import ./findings { examine_fit }
 import ./fitting { FailedCheck, Fitted, NothingWoven, TooFewShafts, fit }
 import ./ini { NotIni }
 import ./loom { AtLeastOne, Feet, Loom }
 import ./pedals { TooFewPedals }
-import ./report
+import ./refusals { explain_pedals, explain_shafts }
 import ./sheet { threading_sheet }
+import ./summary { summary }
 import ./wif { Wif, read_wif }
 import ./wif_remarks { Ignored, Remarks }
 import ./wif_sections { BadDraft }
@@ -54,8 +56,8 @@ fn read_source(path: Path) -> Wif {
 fn fit_or_explain(source: Wif, loom: Loom) -> Fitted {
   fit(source, loom) catch e {
     reason = match e {
-      TooFewShafts(shortage) => report.explain_shafts(shortage.fewest, loom)
-      TooFewPedals(shortage) => report.explain_pedals(shortage, loom)
+      TooFewShafts(shortage) => explain_shafts(shortage.fewest, loom)
+      TooFewPedals(shortage) => explain_pedals(shortage, loom)
       NothingWoven(_) => "no pick moves any end, so there's no cloth to weave."
       FailedCheck(_) => fail Failure {
         trouble: :bug,
@@ -140,7 +142,7 @@ spec fn is_sheet_for(fitted: Fitted, remarks: Remarks, options: Options, text: S
     sheet == text
       and identical(shown, fitted)
       and told == remarks
-      and identical(findings, report.examine_fit(fitted, options.max_float, options.borders))
+      and identical(findings, examine_fit(fitted, options.max_float, options.borders))
   }
 }
 
@@ -162,11 +164,7 @@ fn run(options: Options) {
   claim before Console.print(text) {
     save returned _ and any fit(sent, _) returned fitted {
       text.starts_with(
-        report.summary(
-          fitted,
-          report.examine_fit(fitted, options.max_float, options.borders),
-          sent.remarks,
-        )
+        summary(fitted, examine_fit(fitted, options.max_float, options.borders), sent.remarks)
       )
     }
   }
@@ -188,7 +186,7 @@ fn run(options: Options) {
 
   source = read_source(input)
   fitted = fit_or_explain(source, loom)
-  findings = report.examine_fit(fitted, options.max_float, options.borders)
+  findings = examine_fit(fitted, options.max_float, options.borders)
 
   name = pattern_name(options.draft.setting().path_text())
   draft = Output { path: "{folder}/{name}-fitted.wif", text: fitted.file }
@@ -202,8 +200,7 @@ fn run(options: Options) {
   }
 
   warn_of(source.remarks.ignored)
-  summary = report.summary(fitted, findings, source.remarks)
-  Console.print("{summary}Wrote {draft.path} and {sheet.path}.")
+  Console.print("{summary(fitted, findings, source.remarks)}Wrote {draft.path} and {sheet.path}.")
 }
 
 fn main() -> u8 {

@@ -3,16 +3,18 @@ import printf
 import unicode
 import ./borders { Part, Stretch, split }
 import ./draft { Draft }
+import ./findings { Findings }
 import ./fitting { Fitted }
 import ./floats { Float }
-import ./report { Findings }
+import ./shaft_table { shaft_table }
+import ./summary { summary }
 import ./wif_remarks { Remarks }
 
 const threads_per_line = 12  // Weavers thread in fours, and this many fit across a page.
 
 // `name` heads the sheet if the draft has no title.
 pub fn threading_sheet(name: Str, fitted: Fitted, findings: Findings, remarks: Remarks) -> Text {
-  claim result.contains(report.summary(fitted, findings, remarks))
+  claim result.contains(summary(fitted, findings, remarks))
   claim result.ends_with(long_floats(findings))
 
   draft = fitted.draft
@@ -23,8 +25,8 @@ pub fn threading_sheet(name: Str, fitted: Fitted, findings: Findings, remarks: R
   and_borders = if has_borders { " AND THE BORDERS" } else { "" }
   title = remarks.title else name
   parts = [
-    (printf.replace_control_chars(title), report.summary(fitted, findings, remarks)),
-    ("SHAFTS", report.shaft_table(draft, fitted.sources)),
+    (printf.replace_control_chars(title), summary(fitted, findings, remarks)),
+    ("SHAFTS", shaft_table(draft, fitted.sources)),
     ("TIE-UP", tie_up(draft)),
     ("THREADING", sequence_in_parts(:threading, ends, draft.ends.size, findings.warp_body)),
     ("TREADLING", sequence_in_parts(:treadling, picks, draft.picks.size, findings.weft_body)),

@@ -1,8 +1,9 @@
 import ./borders { find_body }
 import ./draft { Shed }
+import ./findings { examine_fit }
 import ./fitting { fit }
 import ./loom { Loom }
-import ./repeat { repeat_length }
+import ./repeat { one_repeat, repeat_length }
 import ./samples {
   Number, Piece, Sketch, draft_of, file_of, fit_draft, shed_options, towel, twill_file,
 }
@@ -11,7 +12,7 @@ import ./wif { read_wif }
 fn six_shaft_loom(shed: Shed? = none) -> Loom { Loom { shafts: 6, pedals: 6, shed } }
 
 fn sheet_of(fitted: Fitted, max_float: Int = 7, is_whole_piece: Bool = false) -> Text {
-  findings = report.examine_fit(fitted, max_float, is_whole_piece)
+  findings = examine_fit(fitted, max_float, is_whole_piece)
   threading_sheet("Tweed", fitted, findings, Remarks {})
 }
 
@@ -120,7 +121,7 @@ test "a title can't send commands to a terminal or a printer" {
   fitted = fit(read_wif(twill_file), six_shaft_loom())
   hostile = "Tweed\x1b[2J"
   (name, remarks) = each((hostile, Remarks {}), ("tweed", Remarks { title: hostile }))
-  sheet = threading_sheet(name, fitted, report.examine(fitted.draft, 7), remarks)
+  sheet = threading_sheet(name, fitted, examine_fit(fitted, 7, is_whole_piece: false), remarks)
   expect sheet.starts_with("Tweed\u{fffd}[2J\n")
 }
 
@@ -356,7 +357,7 @@ test "the sheet lists just the long floats of the cloth that was sent" (
 ) {
   sent = sketch.draft()
   fitted = fit_draft(sent, six_shaft_loom(each(shed_options))) catch _ { return }
-  tile = report.examine(fitted.draft, max_float).tile
+  tile = one_repeat(fitted.draft)
   rows = sent.picks[..tile.picks.size].map(pick => sent.row(pick)[..tile.ends.size].list())
   columns = List.filled_by(tile.ends.size, x => rows.map(row => row[x]))
   blank_picks = blanks_among(rows, fitted)

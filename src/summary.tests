@@ -1,4 +1,8 @@
+import ./draft { End }
+import ./findings { examine_fit }
+import ./loom { Loom }
 import ./samples { Number, Sketch, draft_of, fit_draft, shed_options }
+import ./shaft_table { shaft_table }
 
 fn summary_of(fitted: Fitted, max_float: Int = 7, is_whole_piece: Bool = false) -> Text {
   summary(fitted, examine_fit(fitted, max_float, is_whole_piece), Remarks {})
@@ -145,13 +149,6 @@ test "the summary and the table of shafts are true of any fit" (
 test "they're true where picks that moved different shafts share a pedal" {
   sent = draft_of("1 12 2 23", "1 3 2 23", "1 2 3 4")
   expect_true_report(sent, fit_draft(sent, Loom { shafts: 3, pedals: 6 }))
-}
-
-test "a search that gave up doesn't say that there's no tie-up" {
-  shortage = TooFewPedals { lifts: 40, obstacle: :search_gave_up }
-  expect explain_pedals(shortage, Loom { shafts: 8, pedals: 14 }).ends_with(
-    "the loom has 14. A search for a tie-up that presses two at once gave up, so there may be one."
-  )
 }
 
 test "a change of shed is told before the feet and the heddles" {
