@@ -83,35 +83,39 @@ fn Draft.pick_moves(self, pick: Pick, end: End) -> Bool {
   pick.pedals.any(pedal => @moves(pedal, end))
 }
 
-// For each end, whether it's *blank*, as an empty dent is. If the draft's shed was changed, an end
-// that always moves is blank too, since it never moved in the draft that was sent.
-pub spec fn Draft.blank_ends(self, is_shed_changed: Bool) -> [Bool] {
+// Which threads count as *blank*, as an empty dent or a spacer is. With a draft's own shed, they're
+// the ends that no pick moves and the picks that move no end. With the other shed, they'd be the
+// ends that every pick moves and the picks that move every end.
+pub type BlankRule = own_shed | either_shed
+
+// For each end, whether it's blank.
+pub spec fn Draft.blank_ends(self, rule: BlankRule) -> [Bool] {
   @ends.map(end => {
     (every pick in @picks { not @is_moved(end, pick) })
-      or (is_shed_changed and every pick in @picks { @is_moved(end, pick) })
+      or (rule == :either_shed and every pick in @picks { @is_moved(end, pick) })
   })
 }
 
-// For each pick, whether it's blank, as a spacer is.
-pub spec fn Draft.blank_picks(self, is_shed_changed: Bool) -> [Bool] {
+// For each pick, whether it's blank.
+pub spec fn Draft.blank_picks(self, rule: BlankRule) -> [Bool] {
   @picks.map(pick => {
     (every end in @ends { not @is_moved(end, pick) })
-      or (is_shed_changed and every end in @ends { @is_moved(end, pick) })
+      or (rule == :either_shed and every end in @ends { @is_moved(end, pick) })
   })
 }
 
-pub fn Draft.find_blank_ends(self, is_shed_changed: Bool = false) -> List<Bool> {
-  claim result == @blank_ends(is_shed_changed)
+pub fn Draft.find_blank_ends(self, rule: BlankRule) -> List<Bool> {
+  claim result == @blank_ends(rule)
 
   moved = @shafts_moved_by(@picks.flat_map(pick => pick.pedals))
   @ends.map(end => {
     not end.shafts.any(shaft => moved.has(shaft))
-      or (is_shed_changed and @picks.all(pick => @pick_moves(pick, end)))
+      or (rule == :either_shed and @picks.all(pick => @pick_moves(pick, end)))
   })
 }
 
-pub fn Draft.find_blank_picks(self, is_shed_changed: Bool = false) -> List<Bool> {
-  claim result == @blank_picks(is_shed_changed)
+pub fn Draft.find_blank_picks(self, rule: BlankRule) -> List<Bool> {
+  claim result == @blank_picks(rule)
 
   // An end that's on all the threaded shafts moves whenever any end does.
   any_end = End { shafts: Set.of(@ends.flat_map(end => end.shafts)).keys() }
@@ -120,7 +124,8 @@ pub fn Draft.find_blank_picks(self, is_shed_changed: Bool = false) -> List<Bool>
   }
 
   @picks.map(pick => {
-    not @pick_moves(pick, any_end) or (is_shed_changed and @ends.all(end => @pick_moves(pick, end)))
+    not @pick_moves(pick, any_end)
+      or (rule == :either_shed and @ends.all(end => @pick_moves(pick, end)))
   })
 }
 

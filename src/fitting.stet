@@ -1,6 +1,6 @@
 // Fits a draft to a loom. The new file is then read back and checked, and the claims say that no
 // Fitted can skip that, whatever the other modules and Python do.
-import ./draft { Draft, is_same_cloth }
+import ./draft { BlankRule, Draft, is_same_cloth }
 import ./loom { Loom }
 import ./pedals { derive_pedals }
 import ./shafts { Group, Rethreaded, combine_shafts }
@@ -18,21 +18,17 @@ pub type Fitted {
   claim @loom.has_room_for(@draft)
   claim @draft.shed == (@loom.shed else @original.shed)
 
-pub fn Fitted.is_shed_changed(self) -> Bool {
-  // Given this, the fitted draft's blanks are just the threads that are blank in either draft.
+pub fn Fitted.blank_rule(self) -> BlankRule {
+  // By this rule, the fitted draft's blanks are just the threads that are blank in either draft.
   claim every x, is_blank in @draft.blank_ends(result) {
-    is_blank
-      == (@original.blank_ends(is_shed_changed: false)[x]
-        or @draft.blank_ends(is_shed_changed: false)[x])
+    is_blank == (@original.blank_ends(:own_shed)[x] or @draft.blank_ends(:own_shed)[x])
   }
 
   claim every y, is_blank in @draft.blank_picks(result) {
-    is_blank
-      == (@original.blank_picks(is_shed_changed: false)[y]
-        or @draft.blank_picks(is_shed_changed: false)[y])
+    is_blank == (@original.blank_picks(:own_shed)[y] or @draft.blank_picks(:own_shed)[y])
   }
 
-  @draft.shed != @original.shed
+  if @draft.shed == @original.shed { :own_shed } else { :either_shed }
 }
 
 pub data TooFewShafts { fewest: Rethreaded }
@@ -55,7 +51,7 @@ pub fn fit(source: Wif, loom: Loom) -> Fitted {
   }
 
   // Some end has to move with the draft's own shed, and some end with the loom's.
-  if not source.draft.find_blank_ends().has(false) { fail NothingWoven {} }
+  if not source.draft.find_blank_ends(:own_shed).has(false) { fail NothingWoven {} }
   rethreaded = combine_shafts(source.draft, loom.shafts, loom.shed)
   if rethreaded.draft.shaft_count == 0 { fail NothingWoven {} }
   if rethreaded.draft.shaft_count > loom.shafts { fail TooFewShafts { fewest: rethreaded } }

@@ -4,7 +4,7 @@
 // A *side* is true for the warp on top.
 part proofs/floats
 
-import ./draft { Draft }
+import ./draft { BlankRule, Draft }
 
 // A line is either one repeat, which goes round from its last crossing to its first, or the whole
 // of a thread, which stops at the cloth's edges.
@@ -133,30 +133,22 @@ pub data Floats { ends: List<Float>, picks: List<Float> }
 // `width` says whether the tile's ends are a repeat or the whole cloth's, and `length` its picks.
 pub fn measure_floats(
   tile: Draft,
+  rule: BlankRule,
   width: Extent = :repeat,
   length: Extent = :repeat,
-  is_shed_changed: Bool = false,
 ) -> Floats {
   require tile.ends.size > 0 and tile.picks.size > 0
   claim result.ends.size == tile.ends.size and result.picks.size == tile.picks.size
   claim every x, end in tile.ends {
-    is_longest_float(
-      line_of(tile.column(end), tile.blank_picks(is_shed_changed)),
-      length,
-      result.ends[x],
-    )
+    is_longest_float(line_of(tile.column(end), tile.blank_picks(rule)), length, result.ends[x])
   }
 
   claim every y, pick in tile.picks {
-    is_longest_float(
-      line_of(tile.row(pick), tile.blank_ends(is_shed_changed)),
-      width,
-      result.picks[y],
-    )
+    is_longest_float(line_of(tile.row(pick), tile.blank_ends(rule)), width, result.picks[y])
   }
 
-  blank_ends = tile.find_blank_ends(is_shed_changed)
-  blank_picks = tile.find_blank_picks(is_shed_changed)
+  blank_ends = tile.find_blank_ends(rule)
+  blank_picks = tile.find_blank_picks(rule)
   Floats {
     ends: tile.ends.map(end => longest_float(line_of(tile.column(end), blank_picks), length)),
     picks: tile.picks.map(pick => longest_float(line_of(tile.row(pick), blank_ends), width)),

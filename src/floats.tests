@@ -21,7 +21,7 @@ expect float_of("---") == Float { is_warp_on_top: false, run: none }
 test "a float runs on over the edge of the repeat" {
   expect float_of("||---||") == float(true, 5, 4)
 
-  floats = measure_floats(draft_of("1 2 3 4", "123 234 134 124", "1 2 3 4"))
+  floats = measure_floats(draft_of("1 2 3 4", "123 234 134 124", "1 2 3 4"), :own_shed)
   expect floats.ends[0] == float(true, 2, 3) and floats.picks[3] == float(true, 3, 3)
 }
 
@@ -33,10 +33,10 @@ test "along a whole thread, a float stops at the cloth's edge" {
   expect float_of(".||.", :whole) == Float { is_warp_on_top: true, run: none }
 
   draft = draft_of("1 2 3 4", "134 234 134 124", "1 2 3 4")
-  expect measure_floats(draft, width: :whole).picks[0] == float(true, 2, 2)
-  expect measure_floats(draft, width: :whole).ends[0] == float(true, 2, 3)
-  expect measure_floats(draft, length: :whole).picks[0] == float(true, 2, 3)
-  expect measure_floats(draft, length: :whole).ends[0] == float(true, 2, 2)
+  expect measure_floats(draft, :own_shed, width: :whole).picks[0] == float(true, 2, 2)
+  expect measure_floats(draft, :own_shed, width: :whole).ends[0] == float(true, 2, 3)
+  expect measure_floats(draft, :own_shed, length: :whole).picks[0] == float(true, 2, 3)
+  expect measure_floats(draft, :own_shed, length: :whole).ends[0] == float(true, 2, 2)
 }
 
 test "every blank between the two threads that tie a float down counts in its length" {
@@ -50,7 +50,7 @@ test "every blank between the two threads that tie a float down counts in its le
 test "a thread is blank if it has a shaft or a pedal, but that moves nothing" {
   // No pedal that's pressed moves shaft 3, and pedal 4 moves only shaft 4, which has no ends.
   shed = each(Shed.all)
-  floats = measure_floats(draft_of("1 3 1 2", "1 2 3 4", "1 4 1 2", shed))
+  floats = measure_floats(draft_of("1 3 1 2", "1 2 3 4", "1 4 1 2", shed), :own_shed)
   expect floats.ends[0] == float(shed == :rising, 0, 3) and floats.ends[1].run is none
   expect floats.picks[0] == float(shed == :rising, 0, 3) and floats.picks[1].run is none
 }
@@ -128,7 +128,7 @@ test "no float in the whole cloth is longer than is reported for its thread" (sk
   draft.ends = draft.ends.repeat(each(1, 2)) + draft.ends[..1].list()
   draft.picks = draft.picks.repeat(each(1, 3))
 
-  floats = measure_floats(one_repeat(draft))
+  floats = measure_floats(one_repeat(draft), :own_shed)
   rows = draft.picks.map(pick => draft.row(pick))
   for y, row in rows { expect_covered(row, floats.picks[y % floats.picks.size]) }
   for x in 0..draft.ends.size {

@@ -75,16 +75,16 @@ proof fn crossing_in_two_repeats(line: [Bool?], from: Int, ahead: Int) {
 }
 
 // A draft's repeat has all its ends and picks and no others, so the same threads are blank in both.
-pub proof fn blanks_repeat(draft: Draft, tile: Draft, is_shed_changed: Bool) {
+pub proof fn blanks_repeat(draft: Draft, tile: Draft, rule: BlankRule) {
   require identical(tile, Draft { ..draft, ends: tile.ends, picks: tile.picks })
   require 0 < tile.ends.size <= draft.ends.size, 0 < tile.picks.size <= draft.picks.size
   require every x, end in draft.ends { end == tile.ends[x % tile.ends.size] }
   require every y, pick in draft.picks { pick == tile.picks[y % tile.picks.size] }
   claim every x in 0..draft.ends.size {
-    draft.blank_ends(is_shed_changed)[x] == tile.blank_ends(is_shed_changed)[x % tile.ends.size]
+    draft.blank_ends(rule)[x] == tile.blank_ends(rule)[x % tile.ends.size]
   }
 
   claim every y in 0..draft.picks.size {
-    draft.blank_picks(is_shed_changed)[y] == tile.blank_picks(is_shed_changed)[y % tile.picks.size]
+    draft.blank_picks(rule)[y] == tile.blank_picks(rule)[y % tile.picks.size]
   }
 }
