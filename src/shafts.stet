@@ -31,27 +31,69 @@ fn separate_shafts(end: End) -> List<Group> {
 }
 
 // Gives a shaft to each way that a group moves, in the order of the old shafts. A group that never
-// moves with this shed gets none. With the draft's own shed, the treadling stays as it is.
+// moves with this shed gets none.
 fn rethread(draft: Draft, shed: Shed, groups_of: fn(End) -> List<Group>) -> Rethreaded {
-  groups = in_old_order(draft.ends.flat_map(groups_of))
   presses = in_old_order(draft.picks.map(pick => pick.pedals))
+  if shed == draft.shed {
+    rethread_for_own_shed(draft, presses, groups_of)
+  } else {
+    rethread_for_other_shed(draft, shed, presses, groups_of)
+  }
+}
+
+// A group moves when any of its shafts did, and the treadling stays as it is.
+fn rethread_for_own_shed(
+  draft: Draft,
+  presses: [List<Int>],
+  groups_of: fn(End) -> List<Group>,
+) -> Rethreaded {
   moved_by_press = presses.map(pedals => draft.shafts_moved_by(pedals))
-  linked = if shed == draft.shed { none } else { some(linked_shafts(draft.ends, groups_of)) }
+  sources = group_by_movement(draft.ends.flat_map(groups_of), group => {
+    moved_by_press.map(moved => group.any(shaft => moved.has(shaft)))
+  }).values()
 
+  var threaded = thread_onto(draft, sources, groups_of)
+  threaded.tie_up = retie(draft, sources)
+  Rethreaded { draft: threaded, sources }
+}
+
+// A group moves when all of its ends were left alone.
+fn rethread_for_other_shed(
+  draft: Draft,
+  shed: Shed,
+  presses: [List<Int>],
+  groups_of: fn(End) -> List<Group>,
+) -> Rethreaded {
+  moved_by_press = presses.map(pedals => draft.shafts_moved_by(pedals))
+  linked = linked_shafts(draft.ends, groups_of)
+  by_movement = group_by_movement(linked.keys(), group => {
+    shafts = linked.get(group) else panic("every group is one of the keys")
+    moved_by_press.map(moved => not shafts.any(shaft => moved.has(shaft)))
+  })
+
+  sources = by_movement.values()
+  var threaded = thread_onto(draft, sources, groups_of)
+  threaded.shed = shed
+  tie_for_other_shed(edit threaded, presses, by_movement.keys())
+  Rethreaded { draft: threaded, sources }
+}
+
+// A *movement* says which of the presses move a group. The groups that never move are left out.
+fn group_by_movement(
+  groups: [Group],
+  movement_of: fn(Group) -> List<Bool>,
+) -> Map<List<Bool>, List<Group>> {
   var by_movement = Map<List<Bool>, List<Group>>()
-  for group in groups {
-    movement = if linked is some(by_group) {
-      // With the other shed, a group moves when all of its ends were left alone.
-      shafts = by_group.get(group) else panic("every group has an end")
-      moved_by_press.map(moved => not shafts.any(shaft => moved.has(shaft)))
-    } else {
-      moved_by_press.map(moved => group.any(shaft => moved.has(shaft)))
-    }
-
+  for group in in_old_order(groups) {
+    movement = movement_of(group)
     if movement.has(true) { by_movement.get_or_insert(movement, []).push(group) }
   }
 
-  sources = by_movement.values()
+  by_movement
+}
+
+// Puts each end on the new shafts that replace its groups. The tie-up is left to the caller.
+fn thread_onto(draft: Draft, sources: [List<Group>], groups_of: fn(End) -> List<Group>) -> Draft {
   var new_shaft = Map<Group, Int>()
   for at, source in sources {
     for group in source { new_shaft[group] = at + 1 }
@@ -63,14 +105,7 @@ fn rethread(draft: Draft, shed: Shed, groups_of: fn(End) -> List<Group>) -> Reth
     ends.push(End { ..end, shafts: shafts.keys().sorted() })
   }
 
-  var threaded = Draft { ..draft, shaft_count: sources.size, shed, ends }
-  if shed == draft.shed {
-    threaded.tie_up = retie(draft, sources)
-  } else {
-    tie_for_other_shed(edit threaded, presses, by_movement.keys())
-  }
-
-  Rethreaded { draft: threaded, sources }
+  Draft { ..draft, shaft_count: sources.size, ends }
 }
 
 // Returns each list of shafts, or of pedals, once. The empty one is last, so that giving it a
