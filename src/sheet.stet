@@ -3,7 +3,7 @@ import printf
 import unicode
 import ./borders { Part, Stretch, split }
 import ./draft { Draft }
-import ./findings { Findings }
+import ./findings { Findings, Layout }
 import ./fitting { Fitted }
 import ./floats { Float }
 import ./shaft_table { shaft_table }
@@ -18,18 +18,17 @@ pub fn threading_sheet(name: Str, fitted: Fitted, findings: Findings, remarks: R
   claim result.ends_with(long_floats(findings))
 
   draft = fitted.draft
-  tile = findings.tile
-  ends = tile.ends.map(end => Step { numbers: end.shafts, color: end.color })
-  picks = tile.picks.map(pick => Step { numbers: pick.pedals, color: pick.color })
-  has_borders = findings.warp_body is not none or findings.weft_body is not none
+  ends = draft.ends.map(end => Step { numbers: end.shafts, color: end.color })
+  picks = draft.picks.map(pick => Step { numbers: pick.pedals, color: pick.color })
+  has_borders = findings.warp is :bordered(_) or findings.weft is :bordered(_)
   and_borders = if has_borders { " AND THE BORDERS" } else { "" }
   title = remarks.title else name
   parts = [
     (printf.replace_control_chars(title), summary(fitted, findings, remarks)),
     ("SHAFTS", shaft_table(draft, fitted.sources)),
     ("TIE-UP", tie_up(draft)),
-    ("THREADING", sequence_in_parts(:threading, ends, draft.ends.size, findings.warp_body)),
-    ("TREADLING", sequence_in_parts(:treadling, picks, draft.picks.size, findings.weft_body)),
+    ("THREADING", whole_sequence(:threading, ends, findings.warp)),
+    ("TREADLING", whole_sequence(:treadling, picks, findings.weft)),
     ("COLORS", colors(draft)),
     ("LONG FLOATS IN THE REPEAT{and_borders}", long_floats(findings)),
   ]
@@ -68,11 +67,16 @@ table Sequence | verb: Str | noun: Str | thread_label: Str | number_label: Str {
 // An end with its shafts, or a pick with its pedals.
 data Step { numbers: List<Int>, color: Int? }
 
-// `steps` are the tile's, so they're all `total` threads where there's a body.
-fn sequence_in_parts(kind: Sequence, steps: [Step], total: Int, body: Part?) -> Text {
-  stretch = body?.stretch else return sequence(kind, steps, total, before: 0)
+fn whole_sequence(kind: Sequence, steps: [Step], layout: Layout) -> Text {
+  match layout {
+    :repeating(length) => sequence(kind, steps[..length], steps.size, before: 0)
+    :bordered(body) => sequence_in_parts(kind, steps, body.stretch)
+  }
+}
+
+fn sequence_in_parts(kind: Sequence, steps: [Step], body: Stretch) -> Text {
   var texts = List<Text>()
-  for part in split(steps, stretch) {
+  for part in split(steps, body) {
     Stretch { from, to } = part.stretch
     repeat = steps[from..from + part.repeat]
     texts.push("{kind.thread_label}s {from + 1} to {to}\n{sequence(kind, repeat, to - from, from)}")
@@ -143,14 +147,14 @@ fn colors(draft: Draft) -> Text {
 fn long_floats(findings: Findings) -> Text {
   claim every x, float in findings.floats.ends {
     if float.is_over(findings.max_float)
-        and is_listed(x, findings.warp_body)
+        and is_listed(x, findings.warp)
         and not findings.floating_selvedges.has(x) {
       result.contains(end_line(x, float, findings.floats.picks.size))
     }
   }
 
   claim every y, float in findings.floats.picks {
-    if float.is_over(findings.max_float) and is_listed(y, findings.weft_body) {
+    if float.is_over(findings.max_float) and is_listed(y, findings.weft) {
       result.contains(pick_line(y, float, findings.floats.ends.size))
     }
   }
@@ -158,30 +162,30 @@ fn long_floats(findings: Findings) -> Text {
   floats = findings.floats
   var text = ""
   for x, float in floats.ends {
-    if not is_listed(x, findings.warp_body) or findings.floating_selvedges.has(x) { continue }
+    if not is_listed(x, findings.warp) or findings.floating_selvedges.has(x) { continue }
     if float.is_over(findings.max_float) { text.add(end_line(x, float, floats.picks.size)) }
   }
 
-  text.add(repeat_note("end", floats.ends, findings.max_float, findings.warp_body))
+  text.add(repeat_note("end", floats.ends, findings.max_float, findings.warp))
   for y, float in floats.picks {
-    if not is_listed(y, findings.weft_body) { continue }
+    if not is_listed(y, findings.weft) { continue }
     if float.is_over(findings.max_float) { text.add(pick_line(y, float, floats.ends.size)) }
   }
 
-  text.add(repeat_note("pick", floats.picks, findings.max_float, findings.weft_body))
+  text.add(repeat_note("pick", floats.picks, findings.max_float, findings.weft))
   text
 }
 
-// All the tile's threads are listed, except those of a body's later repeats.
-fn is_listed(at: Int, body: Part?) -> Bool {
+// All the threads that were measured are listed, except those of a body's later repeats.
+fn is_listed(at: Int, layout: Layout) -> Bool {
   claim result
-    == not (body is some(part) and part.stretch.from + part.repeat <= at < part.stretch.to)
+    == not (layout is :bordered(body) and body.stretch.from + body.repeat <= at < body.stretch.to)
 
-  if body is some(part) { part.in_first_repeat(at) == at } else { true }
+  if layout is :bordered(body) { body.in_first_repeat(at) == at } else { true }
 }
 
-fn repeat_note(thread: Str, floats: [Float], max_float: Int, body: Part?) -> Text {
-  Part { stretch, repeat } = body else return ""
+fn repeat_note(thread: Str, floats: [Float], max_float: Int, layout: Layout) -> Text {
+  :bordered(Part { stretch, repeat }) = layout else return ""
   if not floats[stretch.from..stretch.to].any(float => float.is_over(max_float)) { return "" }
 
   "The floats on the body's {thread}s come again in every repeat of {repeat.with_noun(thread)}.\n"
@@ -206,7 +210,7 @@ spec fn states_length(line: Str, float: Float, crossed: Str) -> Bool {
   }
 }
 
-// `crossed` is what the other threads are called, and the tile has `count` of them.
+// `crossed` is what the other threads are called, and `count` of them were measured.
 fn describe(float: Float, is_on_face: Bool, crossed: Str, count: Int) -> Text {
   side = if is_on_face { "over" } else { "under" }
   run = float.run else return "lies {side} every {crossed}, and is never tied down"

@@ -1,7 +1,7 @@
 // The summary, which tells the weaver how a fit came out.
 import ./borders { Part }
 import ./draft { Draft, Shed }
-import ./findings { Findings }
+import ./findings { Findings, Layout }
 import ./fitting { Fitted }
 import ./floats { Float }
 import ./wif_remarks { Remarks }
@@ -18,9 +18,9 @@ pub fn summary(fitted: Fitted, findings: Findings, remarks: Remarks) -> Text {
   claim result.starts_with(fit_line(fitted) + shed_line(fitted.original.shed, fitted.draft.shed))
   claim result.ends_with(
     longest_float_line("warp", findings.floats.ends)
-      + float_warning("end", findings.woven_ends(), findings.max_float, findings.warp_body)
+      + float_warning("end", findings.woven_ends(), findings.max_float, findings.warp)
       + longest_float_line("weft", findings.floats.picks)
-      + float_warning("pick", findings.floats.picks, findings.max_float, findings.weft_body)
+      + float_warning("pick", findings.floats.picks, findings.max_float, findings.weft)
       + uneven_line("ends", remarks.has_uneven_ends)
       + uneven_line("picks", remarks.has_uneven_picks)
   )
@@ -35,24 +35,20 @@ pub fn summary(fitted: Fitted, findings: Findings, remarks: Remarks) -> Text {
     text.add("Some ends are on more than one shaft, so they need long-eyed heddles.\n")
   }
 
-  repeat = size_of(
-    findings.warp_body?.repeat else findings.tile.ends.size,
-    findings.weft_body?.repeat else findings.tile.picks.size,
-  )
-
+  repeat = size_of(findings.warp.repeat(), findings.weft.repeat())
   text.add(
     "The cloth is {size_of(draft.ends.size, draft.picks.size)}, and its repeat is {repeat}.\n"
   )
-  if findings.warp_body is some(body) { text.add(body_line("end", body)) }
-  if findings.weft_body is some(body) { text.add(body_line("pick", body)) }
+  if findings.warp is :bordered(body) { text.add(body_line("end", body)) }
+  if findings.weft is :bordered(body) { text.add(body_line("pick", body)) }
   for x in findings.floating_selvedges {
     text.add("End {(x + 1).with_commas()} is a floating selvedge.\n")
   }
 
   text.add(longest_float_line("warp", findings.floats.ends))
-  text.add(float_warning("end", findings.woven_ends(), findings.max_float, findings.warp_body))
+  text.add(float_warning("end", findings.woven_ends(), findings.max_float, findings.warp))
   text.add(longest_float_line("weft", findings.floats.picks))
-  text.add(float_warning("pick", findings.floats.picks, findings.max_float, findings.weft_body))
+  text.add(float_warning("pick", findings.floats.picks, findings.max_float, findings.weft))
   text.add(uneven_line("ends", remarks.has_uneven_ends))
   text.add(uneven_line("picks", remarks.has_uneven_picks))
   text
@@ -93,7 +89,7 @@ fn longest_float_line(side: Str, floats: [Float]) -> Text {
   "The longest {side} float is {longest}.\n"
 }
 
-fn float_warning(thread: Str, floats: [Float], max_float: Int, body: Part?) -> Text {
+fn float_warning(thread: Str, floats: [Float], max_float: Int, layout: Layout) -> Text {
   claim result.is_empty() == every float in floats { not float.is_at_least(max_float + 1) }
   claim result.is_empty()
     or result.starts_with(
@@ -106,7 +102,7 @@ fn float_warning(thread: Str, floats: [Float], max_float: Int, body: Part?) -> T
   overlong = floats.count(float => float.is_over(max_float))
   if overlong == 0 { return "" }
 
-  place = if body is none { "in each repeat" } else { "in the cloth" }
+  place = if layout is :repeating(_) { "in each repeat" } else { "in the cloth" }
   threads = overlong.with_noun("{thread} {place} floats", "{thread}s {place} float")
   endless = floats.count(float => float.run is none)
   untied = if endless > 0 { ", including {endless} never tied down" } else { "" }
