@@ -517,10 +517,20 @@ test "a whole piece's warnings and list have just the long floats of the cloth t
   expect sheet.lines().filter(line => line.starts_with("Warning")).join("")
     == end_warning + pick_warning
   expect ((sheet.cut_text("\nLONG FLOATS").1 else "").cut('\n').1 else "") == ends + picks
-  if warp.body is none and weft.body is none { expect sheet == sheet_of(fitted, max_float) }
 }
 
-// Generated pieces nearly always have a border.
+// A generated piece nearly always has a border, so this repeats a sketch from edge to edge.
+test "--borders changes no sheet of a draft that repeats as a whole" (
+  sketch: Sketch,
+  max_float: Number,
+) {
+  var draft = sketch.draft()
+  draft.ends = draft.ends.repeat(2)
+  draft.picks = draft.picks.repeat(2)
+  fitted = fit_draft(draft, six_shaft_loom(each(shed_options))) catch _ { return }
+  expect sheet_of(fitted, max_float, is_whole_piece: true) == sheet_of(fitted, max_float)
+}
+
 test "--borders changes no sheet where there are none" {
   (threading, treadling) =
     each(("1 2 3 4 ".repeat(3), "1 2 3 4 ".repeat(2)), ("0 1 2 4 3", "1 3 2"))
