@@ -70,7 +70,7 @@ pub fn Draft.column(self, end: End) -> List<Bool> {
   claim result.size == @picks.size
   claim every at, pick in @picks { result[at] == @has_warp_on_top(end, pick) }
 
-  @picks.map(pick => pick.pedals.any(pedal => @moves(pedal, end)) == (@shed == :rising))
+  @picks.map(pick => @pick_moves(pick, end) == (@shed == :rising))
 }
 
 fn Draft.moves(self, pedal: Int, end: End) -> Bool {
