@@ -1,7 +1,7 @@
 // Measures floats. A *float* is a loose length of thread, which passes over or under several others
-// without being tied down. A *line* says, for each crossing along one thread of the repeat, whether
-// the warp is on top. It has none where the other thread is blank, since that ties nothing down.
-// A *side* is true for the warp on top.
+// without being tied down. A *line* says, for each crossing along one thread, whether the warp is
+// on top. It has none where the other thread is blank, since that ties nothing down. A *side* is
+// true for the warp on top.
 part proofs/floats
 
 import ./draft { BlankRule, Draft }
@@ -127,7 +127,7 @@ fn longest_float(line: [Bool?], extent: Extent = :repeat) -> Float {
   Float { is_warp_on_top, run: if is_warp_on_top { warp } else { weft } }
 }
 
-// The longest float of each thread in the repeat, on either side of the cloth.
+// The longest float of each thread that was measured, on either side of the cloth.
 pub data Floats { ends: List<Float>, picks: List<Float> }
 
 // `width` says whether the tile's ends are a repeat or the whole cloth's, and `length` its picks.

@@ -1,6 +1,6 @@
 #!/usr/bin/env python3
 """Runs the built program, $PROGRAM, on made-up drafts, and weaves its output with a reader that
-shares no code with it. The last draft is far larger than a hand loom's warp."""
+shares no code with it. All but one of the drafts are small."""
 import configparser
 import os
 import random
@@ -160,6 +160,7 @@ for drafts in zip(*tight_fits):
     for name in ["THREADING", "TREADLING"]:
         assert any(sizes(wif, name) >= {0, 1, 2} for wif in drafts), f"no unusual [{name}]"
 
+# This one is far larger than a hand loom's warp.
 make_draft(rng, ends=10_000, picks=10_000, shafts=40, ways=8, lifts=10)
 check_fit(shafts=8, pedals=10, feet=1)
 check_fit(shafts=8, pedals=10, feet=1, shed=other_shed())
