@@ -3,129 +3,86 @@
 ## Rules that must always hold
 1. The fitted draft is my cloth: read back, it has the same thread on top and the same colors at
    every crossing.
-2. I'm never handed a draft that needs more shafts or pedals than my loom has, or more feet than I
-   have.
-3. A loose thread is never reported shorter than it is, even where it runs over the edge of the
-   repeat, and whether a blank is a thread or a gap. With `--borders`, that holds in a border, in the
-   body and across a join. With `--shed`, it holds for the blanks of both drafts, sent and fitted.
-4. Weaving the repeat over and over gives the whole pattern. Where there are borders, then border,
-   body and border, followed as the sheet gives them, make every end and pick of the fitted draft, in
-   order and in its color.
-5. The threading sheet tells me to weave the draft that's beside it.
-6. The draft that I was sent is never overwritten, and a draft that won't fit writes nothing.
-7. A draft is the same cloth with or without its private sections, and with or without shades after
-   its colors' numbers.
-8. The fitted draft is the same file with and without `--borders`, and so is any refusal.
-9. With `--shed`, I'm never handed a draft or a sheet for the other shed.
-10. If the draft has that shed already, `--shed` changes no file and no message.
-11. A section that's ignored is always named, unless it's private or switched off.
-12. An unused tie-up and treadling never change the cloth of a liftplan.
+2. I'm never handed a draft that needs more shafts, pedals or feet than I have, nor a draft or a sheet
+   for another shed than the one that I gave.
+3. A loose thread is never reported shorter than it is: over the repeat's edge, in a border or a body,
+   across a join, or past a blank of the sent or the fitted draft, whether that's a thread or a gap.
+4. The sheet tells me to weave the draft that's beside it. Its repeat, or its border, body and border,
+   make every end and pick of that draft, in order and in its color.
+5. The draft that I was sent is never overwritten, and a draft that won't fit writes nothing.
+6. A draft is the same cloth with or without its private sections, the shades after its colors'
+   numbers, or an unused tie-up and treadling beside its liftplan.
+7. `--borders` changes neither the fitted draft nor any refusal. `--shed` changes no file and no message
+   if the draft has that shed already.
+8. A section that's ignored is always named, unless it's private or switched off.
 
 ## Reading a draft
 - A file is UTF-16 if it has that byte-order mark, or else UTF-8 if it can be, or else Windows-1252.
-- A section counts unless [CONTENTS] says false for it, even if it isn't listed there. Outside private
-  sections, a repeated section or key is refused, and so is free text. Reading stops at the first
-  line that's free text or an exact repeat, and names it.
-- A section is private if its name begins with PRIVATE, in any case, and no letter or digit comes
-  next. It's skipped unread up to the next heading, and may come twice. Line numbers in messages are
-  those of the file. Its bytes still count toward the file's encoding and size.
-- Any line that starts with `[...]` is a heading, so it ends the notes or a private section.
-- An ignored name is given without the spaces around it, and with its control characters replaced.
-  The keys of an ignored or switched-off section aren't named. A tie-up, a treadling or a liftplan is
-  never named, even if it's unused. An unknown key in [WARP] or [WEFT] is named, but is still copied
-  to the fitted draft.
+- Reading stops at the first line that's free text or an exact repeat, and gives its number in the file.
+- A section is private if its name begins with PRIVATE, in any case, and no letter or digit comes next.
+  It's switched off if [CONTENTS] says false for it.
 - A file is refused as cut short if [CONTENTS] lists a section that it lacks, and that section bears
-  on the crossings or the colors. A cut in the last section gets no warning of its own, since WIF has
-  no end mark and lets lines be left out.
+  on the crossings or the colors.
+- Ignored names come in the file's order and spelling, without the spaces around them, and with control
+  characters replaced. The keys of an ignored or switched-off section aren't named.
 - With no `Rising Shed`, the shed rises. With no `Threads`, they run to the last that's listed.
 - An end on several shafts moves with any of them, and one on no shaft never moves.
 - A shaft, pedal, end or pick beyond the file's own count is refused, and so is a count of threads
-  that's larger than the file's size in bytes. Beyond the count, a thread's color is ignored, and so
-  is a line whose value is empty or 0.
-- A treadling or a liftplan that has no lines counts as missing. If a file has both, and only one
-  moves a shaft in any pick, that one is used. With no `Threads`, it alone says how many picks there
-  are. If both move shafts and they weave different cloth, the file is refused, and the message names
-  the first pick that differs. A treadling with no tie-up moves no shaft.
-- An unused liftplan adds no picks, but with no `Threads` it can get a file refused in two ways: by a
-  line of 0 that's numbered past the file's size in bytes, or by a bad color for a pick that only it lists.
+  that's larger than the file's size in bytes, private sections included. Beyond the count, a thread's
+  color is ignored, and so is a line whose value is empty or 0.
+- Colors are told apart by their numbers, and needn't be in the color table. A number may be followed
+  by its shade, as in `Color=1,74,56,42`, which is refused unless the table gives that color the same one.
+
+## Treadlings and liftplans
+- One that has no lines counts as missing, and a treadling with no tie-up moves no shaft.
+- If only one of them moves a shaft, that one is used, and with no `Threads` it alone counts the picks.
+  If both do and they weave different cloth, the file is refused at the first pick that differs.
 - Where only the liftplan moves a shaft, the file needs no `Treadles`. An unused tie-up and treadling
-  that both have lines are still refused for a bad number, or one beyond a count that the file gives.
-- Colors are told apart by their numbers, and needn't be in the color table.
-- In [WARP], [WEFT], [WARP COLORS] and [WEFT COLORS], a color's number may be followed by its red,
-  green and blue, as in `Color=1,74,56,42`. The draft is refused unless the color table gives that
-  color the same three numbers. The fitted draft keeps the line as it was written.
+  that both have lines are refused for a bad number, or one beyond a count that the file gives.
+- With no `Threads`, an unused liftplan can get a file refused in two ways: by a line of 0 that's numbered
+  past the file's size in bytes, or by a bad color for a pick that only it lists.
 
 ## Fitting
-- The shed is the one that `--shed` gives, or else the draft's own.
-- An end that never moves is put on no shaft, even if some are spare. A pick that moves nothing has
-  no pedal.
-- Only shafts that always move together are combined. An end is left on several shafts only if the
-  loom hasn't enough to put each end on one. Another such threading might need fewer shafts or pedals,
-  or repeat sooner, but none is looked for.
-- Picks that move the same ends are treadled alike, even if the draft moved them by different shafts.
-- Each pick gets one pedal if there are enough. Otherwise it may take two, unless the weaver asks for
-  one foot. The draft's own pedals are tried in pairs, and then a search looks for others. It stops
-  after a fixed number of steps, says if it did, and isn't tried again with fewer pedals.
+- A draft is refused if no end moves with its own shed, or none would with the loom's.
+- An end is left on several shafts only if the loom hasn't enough to put each end on one, and only if
+  that threading weaves the cloth with the loom's shed.
+- Picks that move the same ends are treadled alike, and a pick that moves nothing has no pedal.
+- If pedals run short, the draft's own are tried in pairs, and then a search of a fixed number of steps
+  looks for others. With the other shed, its own are tried only if they can be retied for its whole
+  treadling, so a treadling for two feet may come out differently.
 - Shafts and pedals keep their old order, as far as they can.
-- A draft in which no end ever moves is refused.
-- The fitted draft is UTF-8 and always has a tie-up and a treadling. It keeps the title, notes,
-  colors, symbols, spacing and thickness, and drops private and unknown sections.
+- With the other shed, the ends that never moved share a shaft that every pick moves, and a pick that
+  moved nothing moves every end. That shaft or pedal comes last if they had none, and its old shafts are
+  given as "none". An end that always moved gets no shaft, and a pick that moved every end gets no pedal.
 
-## Changing the shed
-- Each pick moves just the ends that it left alone. Shafts, pedals and feet are counted after that, so
-  a draft may need more or fewer than with its own shed.
-- Every crossing has to stay the same, so blanks take a shaft or a pedal. A four-shaft towel with
-  floating selvedges needs five shafts.
-- Ends that never moved share a shaft that every pick moves, and picks that moved nothing now move
-  every end. That shaft or pedal comes last if they had none, and its old shafts are given as "none".
-  An end that always moved gets no shaft, and a pick that moved every end gets no pedal.
-- The draft's own pedals are tried in pairs only if they can be retied to weave its whole treadling.
-- Ends stay on several shafts only if that threading can weave the cloth with the new shed too.
-- A draft in which no end ever moves is still refused, and so is one in which none would.
-- A thread is blank if it's blank in either draft, sent or fitted. But only an end with no shaft in the
-  fitted draft can be a floating selvedge. One that was given a shaft is warned of as never tied down.
-- A thread that crosses nothing but blanks is never tied down, and the sheet has the warp on top.
-- The summary's second line says that the shed was changed, ahead of those on feet and heddles.
+## Repeats, borders and floats
+- Repeats and bodies are found among the fitted ends and among the picks separately, colors included.
+  The last repeat may be cut short. If nothing comes twice in full, the repeat is all of the threads.
+- Of equally long bodies the first is taken, and either border may be empty. A direction with no
+  borders is treated as it is without `--borders`.
+- A float runs from one thread that ties it down to the next. A blank ties nothing down, and counts in
+  the float's length. Each thread is reported once, with the first of its longest floats.
+- A blank is never tied down, and nor is a thread that lies on one side of all those that aren't blank.
+  It has no length, and the sheet says that it lies over or under "every" thread. Where it crosses
+  nothing but blanks, the sheet has the warp on top.
+- After a change of shed, a thread is blank if it's blank in either draft. But only an end with no shaft
+  in the fitted draft can be a floating selvedge, so one that was given a shaft is warned of.
+- Where the ends have borders, each pick is measured from edge to edge, so one that only a border ties
+  down has a length. The ends' warning then counts all of them, and says "in the cloth". Likewise where
+  the picks have borders.
 
-## Repeats and floats
-- The repeat is the shortest run of fitted ends, or of picks, with their colors, that makes the
-  whole draft. It has to come twice in full, and may then be cut short. Otherwise it's the whole
-  draft.
-- Any line of a thickness or spacing section gets the summary's "Some ends have their own ...", or
-  "Some picks", even one that's blank, gives the usual value or is past the last thread.
-- Floats are measured on both sides of the cloth. In a direction with no borders, that's as if the
-  repeat went on forever, and not where the whole draft meets itself. Each thread is reported once,
-  with its longest float, or the first if there's a tie.
-- A long float gets a warning, and doesn't stop the draft from being written.
-- An end is blank if no pick moves it, and a pick is blank if it moves no end. A blank ties nothing
-  down, in either shed. A float runs from one thread that ties it down to the next, and every blank
-  between those two counts in its length.
-- A thread that lies on the same side of all the threads that aren't blank is never tied down, and so
-  is a blank itself. Such a thread is always too long. It has no length, so it's in the warning and
-  not in "The longest warp float is ...". The sheet says that it lies over or under "every" thread,
-  leaving the blanks aside.
-
-## Borders
-These apply with `--borders`, to the fitted ends and to the picks separately.
-- The body is the longest stretch that has a repeat, or the first of equally long ones. The threads
-  before and after it are its borders, and either may be empty. There are no borders if the body is
-  all of the threads, or if no such stretch has more than half of them.
-- The summary gives the body's repeat, then where each body runs, and then the floating selvedges.
-  Those threads' numbers have commas in the summary, and none in the rest of the sheet.
-- A floating selvedge is a blank end that's the cloth's first or last, and is in a border. It's left
-  out of the warning and the sheet's list of floats, and is otherwise a blank like any other.
-- Where the ends have borders, each pick is measured across the whole cloth, and a float stops at the
-  cloth's edge. Likewise each end, where the picks have borders. A thread that only a border ties
-  down has a length, and one that nothing ties down still has none.
-- Where the ends have borders, their warning counts all the cloth's ends, and says "in the cloth".
-  Likewise for picks.
-- The sheet gives each part that isn't empty, shortened to its own repeat, under a line such as
-  "Ends 9 to 680", or "Ends 1 to 1" for a single thread. Threads have their numbers in the whole cloth.
-- The sheet's list of long floats has every thread of the borders, and the body's first repeat. If it
-  lists any of the body's, it says that they come again in every repeat. Where there are borders, its
-  heading names them too.
-
-## Writing
-- A run replaces any files that have its outputs' names, whoever wrote them. If it's cut short, it may
-  leave a draft with no sheet. A refused draft leaves the earlier files as they were.
-- The sheet is headed by the draft's title, or else by its file's name.
+## What's written
+- The fitted draft is UTF-8 and always has a tie-up and a treadling. It keeps the title, notes, colors,
+  shades, symbols, spacing, thickness and any unknown key of [WARP] or [WEFT] as they were written, and
+  drops private and unknown sections.
+- The summary's second line tells of any change of shed, ahead of those on feet and heddles.
+- The summary ends with "Some ends have their own ...", or "Some picks", if any thickness or spacing
+  section of that side has a line, even one that's blank, gives the usual value or is past the last thread.
+- The sheet is headed by the draft's title, or else by its file's name, and then has the summary.
+- With borders, the sheet gives each part that isn't empty, shortened to its own repeat, under a line
+  such as "Ends 9 to 680" or "Ends 1 to 1". Threads have their numbers in the whole cloth, with commas
+  only in the summary.
+- With borders, the heading of the sheet's long floats names them. If it lists any of the body's, it says
+  that they come again in every repeat.
+- A run that's cut short may leave a draft with no sheet. The guard on the draft that was sent doesn't
+  cover another program moving files during the save.
